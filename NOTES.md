@@ -1,0 +1,20 @@
+# Notes
+
+## Open questions
+- **Does "one concurrent call per update" forbid a second call for the same update?** We take it
+  that it does: the second is turned away while the first is open. Calls for different updates run
+  side by side.
+- **How long should the server keep trying a pair whose cars are refused?** The spec doesn't say,
+  and there may be billions of cars with that pair. The caller chooses a number of attempts, and
+  the gap then says that the server gave up, and not that no car exists.
+- **Do forbidden pairings count as gaps?** We take it that they don't, since nobody wants them
+  tested. A pair that isn't forbidden, but fits in no permitted car, does count, and is a gap.
+
+## Rules that must always hold
+1. I'm never asked for a car that contains a pairing that I forbade.
+2. Every car that I accept covers at least one pair that no earlier accepted car covered.
+3. The coverage counts are exact, and only the cars that I accepted count.
+4. Once I've refused a car, I'm never asked for it again in that call.
+5. Every pair that I didn't forbid ends up either in a listed test or in a listed gap, and the
+   gap's reason is true.
+6. Another engineer's call never changes mine.
