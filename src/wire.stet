@@ -1,0 +1,26 @@
+// The protocol's messages. Each is one line of JSON, whose "type" says which message it is.
+import json { Json }
+import ./plan { Invalid, Name, Named }
+
+pub const max_line_size = 1 << 20
+
+pub type FromCaller = start(Start)
+pub FromCaller is Json { tag = :member("type") }
+
+pub data Start { update: Name, options: Map<Name, List<Name>>, forbidden: List<Named> = [] }
+
+pub type FromServer = started(Started) | error(Problem)
+pub FromServer is Json { tag = :member("type") }
+
+pub data Started { update: Text, total: Int }
+pub data Problem { code: Code, message: Text }
+pub type Code = invalid | too_long | timed_out | full | shutting_down
+
+// An unknown field is an error, or a misspelled "forbidden" would forbid nothing.
+pub fn decode(line: [u8]) -> FromCaller {
+  json.decode_strict<FromCaller>(line) catch e { fail Invalid { message: e.public_message() } }
+}
+
+pub fn encode(message: FromServer) -> Text { "{json.encode(message)}\n" }
+
+pub fn error_line(code: Code, message: Str) -> Text { encode(:error(Problem { code, message })) }
