@@ -102,3 +102,50 @@ pub fn Plan.wanted_pairs(self) -> Set<Pair> {
 
   pairs
 }
+
+// One option from each category, in the order of the categories.
+pub type Car = List<Option>
+
+pub spec fn contains(car: [Option], pair: Pair) -> Bool { car.has(pair.low) and car.has(pair.high) }
+
+pub fn pairs_in(car: [Option]) -> List<Pair> {
+  claim every pair: Pair { result.has(pair) == contains(car, pair) }
+
+  var pairs = List<Pair>()
+  for i, low in car {
+    invariant every pair: Pair {
+      pairs.has(pair) == (car[..i].has(pair.low) and car.has(pair.high))
+    }
+
+    for j, high in car {
+      invariant every pair: Pair {
+        pairs.has(pair)
+          == ((car[..i].has(pair.low) and car.has(pair.high))
+            or (pair.low == low and car[..j].has(pair.high)))
+      }
+
+      if low < high { pairs.push(Pair { low, high }) }
+    }
+  }
+
+  pairs
+}
+
+pub spec fn is_permitted(plan: Plan, car: [Option]) -> Bool {
+  car.size == plan.categories.size
+    and (every at, option in car {
+      option < plan.options.size and plan.options[option].category == at
+    })
+    and (every pair in plan.forbidden { not contains(car, pair) })
+}
+
+pub fn Plan.permits(self, car: [Option]) -> Bool {
+  claim result == is_permitted(self, car)
+
+  if car.size != @categories.size { return false }
+  for at, option in car {
+    if @options.get(option)?.category != at { return false }
+  }
+
+  not pairs_in(car).any(pair => @forbidden.has(pair))
+}

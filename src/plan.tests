@@ -1,4 +1,5 @@
 import json
+import ./helpers { plan_of }
 
 fn parse(options: Str, forbidden: Str = "[]") -> Plan {
   Plan(json.decode<Map<Name, List<Name>>>(options), json.decode<List<Named>>(forbidden))
@@ -7,12 +8,6 @@ fn parse(options: Str, forbidden: Str = "[]") -> Plan {
 fn objection(options: Str, forbidden: Str = "[]") -> Text {
   _ = parse(options, forbidden) catch Invalid(e) { return e.message }
   "none"
-}
-
-fn with_sizes(sizes: [Size]) -> Plan {
-  var options = Map<Name, List<Name>>()
-  for at, size in sizes { options["c{at}"] = List.filled_by(size, i => Name("{i}")) }
-  Plan(options, [])
 }
 
 const small = `{"engine":["ev","v8"],"region":["EU","US"]}`
@@ -38,7 +33,14 @@ test "a plan that makes no sense is rejected" {
 }
 
 test "the limits are exact" {
-  expect with_sizes([8; 64]).wanted_pairs().size == 64 * 63 / 2 * 8 * 8
-  expect with_sizes([1; 65]) fails Invalid { message: "there must be 2 to 64 categories" }
-  expect with_sizes([256, 257]) fails Invalid { message: "there are more than 512 options in all" }
+  expect plan_of([8; 64]).wanted_pairs().size == 64 * 63 / 2 * 8 * 8
+  expect plan_of([1; 65]) fails Invalid { message: "there must be 2 to 64 categories" }
+  expect plan_of([256, 257]) fails Invalid { message: "there are more than 512 options in all" }
+}
+
+test "a permitted car has one option from each category, and no forbidden pairing" {
+  plan = plan_of([2, 2, 2], forbidden: [(1, 4)])
+  expect plan.permits([0, 2, 4]) and plan.permits([1, 2, 5])
+  expect not plan.permits([1, 2, 4])
+  expect not plan.permits([0, 2]) and not plan.permits([0, 1, 5]) and not plan.permits([0, 2, 6])
 }

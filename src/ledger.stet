@@ -1,0 +1,89 @@
+// The record of one call: which cars were accepted and refused, and which pairs that covers. All
+// the counts that a caller sees come from here, and so does the decision that a car may be
+// proposed.
+import ./plan { Car, Option, Pair, Plan, contains, is_permitted, pairs_in, wants }
+
+pub type Ledger {
+  pub readonly plan: Plan,
+  pub readonly accepted: List<Car> = [],
+  pub readonly refused: Set<Car> = Set(),
+  pub readonly covered: Set<Pair> = Set(),
+  pub readonly missing: Set<Pair>,
+}
+  claim every car in @accepted { is_permitted(@plan, car) }
+  claim every at, car in @accepted { adds_a_pair(@accepted[..at], car) }
+
+  // Only accepted cars cover pairs, and every other pair that has to be tested is missing.
+  claim every pair: Pair { @covered.has(pair) == is_covered(@accepted, pair) }
+  claim every pair: Pair {
+    @missing.has(pair) == (wants(@plan, pair) and not is_covered(@accepted, pair))
+  }
+
+pub spec fn is_covered(cars: [Car], pair: Pair) -> Bool {
+  any car in cars { contains(car, pair) }
+}
+
+pub spec fn adds_a_pair(earlier: [Car], car: [Option]) -> Bool {
+  any pair: Pair { contains(car, pair) and not is_covered(earlier, pair) }
+}
+
+pub spec fn is_worth_asking(ledger: Ledger, car: Car) -> Bool {
+  is_permitted(ledger.plan, car)
+    and adds_a_pair(ledger.accepted, car)
+    and not ledger.refused.has(car)
+}
+
+pub fn Ledger.new(take plan: Plan) -> Ledger {
+  claim identical(result.plan, plan) and result.accepted.is_empty() and result.refused.is_empty()
+
+  missing = plan.wanted_pairs()
+  Ledger { plan, missing }
+}
+
+pub fn Ledger.total(self) -> Int { @covered.size + @missing.size }
+
+pub fn Ledger.may_propose(self, car: Car) -> Bool {
+  claim result == is_worth_asking(self, car)
+
+  @plan.permits(car) and not @refused.has(car) and pairs_in(car).any(pair => not @covered.has(pair))
+}
+
+// Returns how many new pairs the car covers.
+pub fn Ledger.accept(edit self, car: Car) -> Int {
+  proved require is_worth_asking(self, car)
+  claim @accepted == old @accepted + [car]
+  claim identical(@plan, old @plan) and identical(@refused, old @refused)
+  claim result == @covered.size - old @covered.size and result >= 1
+  claim @covered.size + @missing.size == old @covered.size + old @missing.size
+
+  before = @covered.size
+  pairs = pairs_in(car)
+  for at, pair in pairs {
+    invariant every other: Pair {
+      @covered.has(other) == ((old @covered).has(other) or pairs[..at].has(other))
+    }
+
+    invariant every other: Pair {
+      @missing.has(other) == ((old @missing).has(other) and not pairs[..at].has(other))
+    }
+
+    invariant @covered.size + @missing.size == old @covered.size + old @missing.size
+    invariant @covered.size >= before
+    invariant @covered.size > before or every other in pairs[..at] { (old @covered).has(other) }
+
+    if @missing.swap_remove(pair) { @covered.add(pair) }
+  }
+
+  @accepted.push(car)
+  @covered.size - before
+}
+
+pub fn Ledger.refuse(edit self, car: Car) {
+  claim every other: Car {
+    @refused.has(other) == (other == car or (old @refused).has(other))
+  }
+
+  claim identical(self, Ledger { ..old self, refused: @refused })
+
+  @refused.add(car)
+}

@@ -1,0 +1,27 @@
+import ./helpers { plan_of }
+
+test "only accepted cars count, and each pair counts once" {
+  var ledger = Ledger(plan_of([2, 2, 2], forbidden: [(1, 4)]))
+  expect ledger.total() == 11
+
+  ledger.refuse([1, 3, 5])
+  expect ledger.covered.size == 0
+  expect ledger.accept([0, 2, 4]) == 3
+  expect ledger.accept([0, 2, 5]) == 2
+  expect ledger.covered.size == 5 and ledger.total() == 11
+}
+
+test "a car can't be proposed if it's forbidden, was refused or adds nothing" {
+  var ledger = Ledger(plan_of([2, 2, 2], forbidden: [(1, 4)]))
+  expect not ledger.may_propose([1, 2, 4])
+
+  expect ledger.may_propose([1, 3, 5])
+  ledger.refuse([1, 3, 5])
+  expect not ledger.may_propose([1, 3, 5])
+
+  _ = ledger.accept([0, 2, 4])
+  _ = ledger.accept([0, 3, 5])
+  expect ledger.may_propose([0, 2, 5])
+  _ = ledger.accept([1, 2, 5])
+  expect not ledger.may_propose([0, 2, 5])
+}
