@@ -1,3 +1,4 @@
+import random
 import ./plan { Name, Named, Plan }
 
 // Makes a plan with this many options in each category. Each is named by its number in the plan,
@@ -16,3 +17,54 @@ pub fn plan_of(sizes: [Int], forbidden: [(Int, Int)] = []) -> Plan {
 
   Plan(options, pairings)
 }
+
+// Forbids any two of the categories to have the same one of their options. So there's no car if
+// there are more categories than options in each, but backtracking is very slow to find that out.
+pub fn pigeonhole_plan(categories: Int, size: Int) -> Plan {
+  var forbidden = List<(Int, Int)>()
+  for b in 0..categories * size {
+    for a in b % size..b by size { forbidden.push((a, b)) }
+  }
+
+  plan_of(List.filled(categories, size), forbidden)
+}
+
+// A plan that's small enough to solve by listing every car. The methods here are the tests' model,
+// so they use nothing of the real code's but `plan_of`.
+pub data World { sizes: List<Int>, forbidden: List<(Int, Int)> }
+
+pub fn random_world(edit rng: random.Rng) -> World {
+  sizes = List.filled_by(rng.between(2, 5), _ => rng.between(1, 4))
+  share = rng.float() * 0.4
+  free = World { sizes, forbidden: [] }
+  World { sizes, forbidden: free.pairs().filter(_ => rng.chance(share)) }
+}
+
+pub fn World.plan(self) -> Plan { plan_of(@sizes, @forbidden) }
+
+// The pairs that have to be tested.
+pub fn World.pairs(self) -> List<(Int, Int)> {
+  var pairs = List<(Int, Int)>(), start = 0
+  for size in @sizes {
+    for b in start..start + size {
+      for a in 0..start { pairs.push((a, b)) }
+    }
+
+    start += size
+  }
+
+  pairs.filter(pair => not @forbidden.has(pair))
+}
+
+// The cars that have no forbidden pairing.
+pub fn World.cars(self) -> List<List<Int>> {
+  var cars: List<List<Int>> = [[]], start = 0
+  for size in @sizes {
+    cars = cars.flat_map(car => List.filled_by(size, i => car + [start + i]))
+    start += size
+  }
+
+  cars.filter(car => not @forbidden.any(pair => has_both(car, pair)))
+}
+
+pub fn has_both(car: [Int], pair: (Int, Int)) -> Bool { car.has(pair.0) and car.has(pair.1) }
