@@ -48,15 +48,13 @@ pub fn Ledger.may_propose(self, car: Car) -> Bool {
   @plan.permits(car) and not @refused.has(car) and pairs_in(car).any(pair => not @covered.has(pair))
 }
 
-// Returns how many new pairs the car covers.
-pub fn Ledger.accept(edit self, car: Car) -> Int {
+pub fn Ledger.accept(edit self, car: Car) {
   proved require is_worth_asking(self, car)
   claim @accepted == old @accepted + [car]
   claim identical(@plan, old @plan) and identical(@refused, old @refused)
-  claim result == @covered.size - old @covered.size and result >= 1
+  claim @covered.size > old @covered.size
   claim @covered.size + @missing.size == old @covered.size + old @missing.size
 
-  before = @covered.size
   pairs = pairs_in(car)
   for at, pair in pairs {
     invariant every other: Pair {
@@ -68,14 +66,14 @@ pub fn Ledger.accept(edit self, car: Car) -> Int {
     }
 
     invariant @covered.size + @missing.size == old @covered.size + old @missing.size
-    invariant @covered.size >= before
-    invariant @covered.size > before or every other in pairs[..at] { (old @covered).has(other) }
+    invariant @covered.size >= old @covered.size
+    invariant @covered.size > old @covered.size
+      or every other in pairs[..at] { (old @covered).has(other) }
 
     if @missing.swap_remove(pair) { @covered.add(pair) }
   }
 
   @accepted.push(car)
-  @covered.size - before
 }
 
 pub fn Ledger.refuse(edit self, car: Car) {

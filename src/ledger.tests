@@ -6,8 +6,9 @@ test "only accepted cars count, and each pair counts once" {
 
   ledger.refuse([1, 3, 5])
   expect ledger.covered.size == 0
-  expect ledger.accept([0, 2, 4]) == 3
-  expect ledger.accept([0, 2, 5]) == 2
+  ledger.accept([0, 2, 4])
+  expect ledger.covered.size == 3
+  ledger.accept([0, 2, 5])
   expect ledger.covered.size == 5 and ledger.total() == 11
 }
 
@@ -19,9 +20,9 @@ test "a car can't be proposed if it's forbidden, was refused or adds nothing" {
   ledger.refuse([1, 3, 5])
   expect not ledger.may_propose([1, 3, 5])
 
-  _ = ledger.accept([0, 2, 4])
-  _ = ledger.accept([0, 3, 5])
+  ledger.accept([0, 2, 4])
+  ledger.accept([0, 3, 5])
   expect ledger.may_propose([0, 2, 5])
-  _ = ledger.accept([1, 2, 5])
+  ledger.accept([1, 2, 5])
   expect not ledger.may_propose([0, 2, 5])
 }

@@ -5,8 +5,9 @@ import ./plan { Car, Option, Pair, Plan }
 
 // Which options can go in a car together.
 pub type Space {
-  spans: List<Span>,       // for each category, its options' numbers
-  partners: List<BitSet>,  // for each option, those in other categories that can go with it
+  spans: List<Span>,  // for each category, its options' numbers
+  // for each option, those in other categories that can go with it
+  pub readonly partners: List<BitSet>,
 }
 
 data Span { from: Size, to: Size }
@@ -87,7 +88,7 @@ fn Search.complete(edit self, candidates: BitSet, rank: fn([Option], Option) -> 
   ranked.sort_by(((score, _)) => -score)
 
   for (_, option) in ranked {
-    narrowed = @space.narrow(candidates, option)
+    narrowed = @space.narrow(copy candidates, option)
     if @remaining.find_where(other => other.count(narrowed) == 0) is some(emptied) {
       if @budget == 0 { return :undecided }
       @budget -= 1

@@ -1,0 +1,68 @@
+// One call, without its connection. The picker suggests cars, but a car only becomes the proposal
+// if the ledger allows it.
+import ./ledger { Ledger, is_worth_asking }
+import ./picker { Picker, Reason }
+import ./plan { Car, Pair, Plan }
+
+pub type Call {
+  pub readonly ledger: Ledger,
+  pub readonly proposal: Car? = none,  // the car that the caller has to accept or refuse
+  picker: Picker,
+}
+  // A proposal has no forbidden pairing, covers a new pair, and has never been refused.
+  claim if @proposal is some(car) { is_worth_asking(@ledger, car) }
+
+  // A refusal is never forgotten, and the plan never changes.
+  claim every method { @ledger.refused.has_all(old @ledger.refused) }
+  claim every method { identical(@ledger.plan, old @ledger.plan) }
+
+pub fn Call.new(take plan: Plan) -> Call {
+  claim identical(result.ledger.plan, plan) and result.ledger.accepted.is_empty()
+
+  Call { picker: Picker(plan), ledger: Ledger(plan) }
+}
+
+// Does a short piece of work, which may end in a proposal. Returns false if the call is finished.
+pub fn Call.advance(edit self) -> Bool {
+  require @proposal is none
+  claim identical(@ledger, old @ledger)
+
+  match @picker.pick(@ledger) {
+    :car(car) => {
+      if not @ledger.may_propose(car) { panic("the picker chose a car that can't be proposed") }
+      @proposal = car
+    }
+    :set_aside => {}
+    :finished => return false
+  }
+
+  true
+}
+
+pub fn Call.accept(edit self) {
+  claim old @proposal is some(car) and @ledger.accepted == old @ledger.accepted + [car]
+
+  car = @proposal.take() else panic("there is no proposal to accept")
+  @ledger.accept(car)
+  @picker.note_accepted(car)
+}
+
+pub fn Call.refuse(edit self) {
+  claim old @proposal is some(car) and @ledger.refused.has(car)
+  claim @ledger.accepted == old @ledger.accepted
+
+  car = @proposal.take() else panic("there is no proposal to refuse")
+  @ledger.refuse(car)
+}
+
+pub data Gap { pair: Pair, reason: Reason }
+
+pub fn Call.gaps(self) -> List<Gap> {
+  claim result.size == @ledger.missing.size
+  claim every pair: Pair {
+    result.any(gap => gap.pair == pair) == @ledger.missing.has(pair)
+  }
+
+  pairs = @ledger.missing.keys().sorted_by(pair => (pair.low, pair.high))
+  pairs.map(pair => Gap { pair, reason: @picker.reason(pair) })
+}

@@ -1,0 +1,81 @@
+import random
+import ./helpers { World, has_both, pigeonhole_plan, plan_of, random_world }
+
+// Runs the call until it has a proposal, or returns none if it finishes first.
+fn Call.next_car(edit self) -> List<Int>? {
+  while @proposal is none {
+    if not @advance() { return none }
+  }
+
+  @proposal.map(car => car.map(option => Int(option)))
+}
+
+fn run(take call: Call, can_supply: fn([Int]) -> Bool) -> Call {
+  while call.next_car() is some(car) {
+    if can_supply(car) { call.accept() } else { call.refuse() }
+  }
+
+  call
+}
+
+// What a caller has seen, and what it can work out from that by listing every car.
+type Model { world: World, accepted: List<List<Int>> = [], refused: List<List<Int>> = [] }
+
+fn Model.missing(self) -> List<(Int, Int)> {
+  @world.pairs().filter(pair => not @accepted.any(car => has_both(car, pair)))
+}
+
+fn Model.check_proposal(self, car: List<Int>) {
+  expect @world.cars().has(car)
+  expect not @refused.has(car)
+  expect @missing().any(pair => has_both(car, pair))
+}
+
+fn Model.check_counts(self, call: Call) {
+  expect call.ledger.total() == @world.pairs().size
+  expect call.ledger.covered.size == @world.pairs().size - @missing().size
+}
+
+fn Model.check_gaps(self, gaps: [Gap]) {
+  expect gaps.map(gap => (Int(gap.pair.low), Int(gap.pair.high))) == @missing().sorted()
+  for Gap { pair, reason } in gaps {
+    cars = @world.cars().filter(car => has_both(car, (pair.low, pair.high)))
+    match reason {
+      :impossible => expect cars.is_empty()
+      :unavailable => expect not cars.is_empty() and cars.all(car => @refused.has(car))
+      :undecided | :untried => panic("a small call that ran to its end can't leave a pair {reason}")
+    }
+  }
+}
+
+test "a call keeps every rule, whatever is refused" (seed: u64) {
+  var rng = random.new(seed)
+  var model = Model { world: random_world(edit rng) }
+  var call = Call(model.world.plan())
+  refusal_rate = rng.float()
+
+  while call.next_car() is some(car) {
+    model.check_proposal(car)
+    if rng.chance(refusal_rate) {
+      call.refuse()
+      model.refused.push(car)
+    } else {
+      call.accept()
+      model.accepted.push(car)
+    }
+
+    model.check_counts(call)
+  }
+
+  model.check_gaps(call.gaps())
+}
+
+test "a plan in which everything is forbidden has nothing to cover" {
+  call = run(Call(plan_of([1, 1], forbidden: [(0, 1)])), _ => panic("there's no car to ask for"))
+  expect call.ledger.total() == 0 and call.gaps().is_empty()
+}
+
+test "a plan that's hard to solve, but not too hard, is shown to be impossible" {
+  call = run(Call(pigeonhole_plan(6, 5)), _ => panic("there's no car to ask for"))
+  expect call.gaps().size == 300 and call.gaps().all(gap => gap.reason == :impossible)
+}
