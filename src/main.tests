@@ -33,9 +33,63 @@ fn small_start(update: Str = "ota-1") -> Text {
     + `"forbidden":[{"engine":"v8","region":"EU"}]}`
 }
 
-test "a call starts with the number of pairs to cover" with scenarios {
+fn accept(id: Int) -> Text { "\{\"type\":\"accept\",\"id\":{id}}" }
+
+fn refuse(id: Int) -> Text { "\{\"type\":\"refuse\",\"id\":{id}}" }
+
+test "a whole call, with one refusal" with scenarios {
   with_server(() => {
-    expect send("a", small_start())[0] == `{"type":"started","update":"ota-1","total":3}`
+    expect send("a", small_start()) == [
+      `{"type":"started","update":"ota-1","total":3}`,
+      `{"type":"ask","id":1,"car":{"engine":"ev","region":"US"},"covered":0}`,
+    ]
+    expect send("a", accept(1))
+      == [`{"type":"ask","id":2,"car":{"engine":"ev","region":"EU"},"covered":1}`]
+    expect send("a", refuse(2))
+      == [`{"type":"ask","id":3,"car":{"engine":"v8","region":"US"},"covered":1}`]
+    expect send("a", accept(3)) == [
+      `{"type":"test","car":{"engine":"ev","region":"US"}}`,
+      `{"type":"test","car":{"engine":"v8","region":"US"}}`,
+      `{"type":"gap","pair":{"engine":"ev","region":"EU"},"reason":"unavailable"}`,
+      `{"type":"done","tests":2,"refused":1,"covered":2,"gaps":1,"total":3}`,
+      "(closed)",
+    ]
+  })
+}
+
+// Returns the one line's value for a field.
+fn field(lines: [Text], name: Str) -> Text {
+  expect lines.size == 1
+  json.parse(lines[0]).at(name).json().text()
+}
+
+test "a bad answer changes nothing, and the question stands" with scenarios {
+  line = each("yes", accept(1), refuse(1), accept(3), `{"type":"accept"}`, small_start())
+  with_server(() => {
+    _ = send("a", small_start())
+    _ = send("a", refuse(1))
+    expect field(send("a", line), "code") == `"invalid"`
+    expect field(send("a", accept(2)), "covered") == "1"
+  })
+}
+
+test "a caller has 15 minutes for each answer" with scenarios {
+  with_server(() => {
+    _ = send("a", small_start())
+    wait(14m)
+    expect field(send("a", accept(1)), "id") == "2"
+    wait(15m)
+    expect fatal_error(receive("a")) == "timed_out"
+  })
+}
+
+test "a shutdown doesn't wait for an answer" with scenarios {
+  with_server(() => {
+    _ = send("a", small_start())
+    since = checkpoint()
+    send_sigterm()
+    expect fatal_error(receive("a")) == "shutting_down"
+    expect since.exit_codes() == [0]
   })
 }
 
@@ -43,6 +97,7 @@ test "a bad first line gets an error, and closes the connection" with scenarios 
   line = each(
     "hello",
     "",
+    accept(1),
     small_start(update: ""),
     small_start().replace("forbidden", "forbiden"),
     small_start().replace(`"region":[`, `"engine":[`),

@@ -19,8 +19,8 @@ pub fn Pair.new(a: Option, b: Option) -> Pair {
   Pair { low: min(a, b), high: max(a, b) }
 }
 
-pub data Category { name: Text, options: List<Option> }
-pub data OptionInfo { name: Text, category: Size }
+pub data Category { name: Name, options: List<Option> }
+pub data OptionInfo { name: Name, category: Size }
 
 pub type Plan {
   pub readonly categories: List<Category> = [],
@@ -43,7 +43,7 @@ pub fn Plan.new(options: Map<Name, List<Name>>, forbidden: [Named]) -> Plan {
   plan
 }
 
-fn Plan.add_category(edit self, category: Str, names: [Name]) {
+fn Plan.add_category(edit self, category: Name, names: [Name]) {
   if names.is_empty() { fail Invalid { message: "{category} has no options" } }
 
   var numbers = List<Option>()
@@ -70,6 +70,13 @@ pub fn Plan.find_options(self, named: Named) -> List<Option> {
       else fail Invalid { message: "there is no category {category_name}" }
     category.options.first_where(option => @options[option].name == name)
       else fail Invalid { message: "{category_name} has no option {name}" }
+  })
+}
+
+pub fn Plan.name_options(self, options: [Option]) -> Named {
+  Map.of(options, option => {
+    info = @options[option]
+    (@categories[info.category].name, info.name)
   })
 }
 

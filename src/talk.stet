@@ -2,8 +2,13 @@
 import net
 import tasks
 import server/listener { Connection }
+import ./call { Call, Gap }
+import ./ledger { Ledger }
 import ./plan { Invalid, Plan }
 import ./wire
+
+// Somebody may have to go and look for the car.
+const answer_timeout = 15m
 
 pub const options: listener.Options = listener.Options {
   shutdown_timeout: 4s,
@@ -20,9 +25,83 @@ pub fn handle_call(edit connection: Connection) {
 
 fn run_call(edit connection: Connection) {
   :start(start) = receive(edit connection)
-  plan = Plan(start.options, start.forbidden)
-  total = plan.wanted_pairs().size
-  connection.send(wire.encode(:started(wire.Started { update: start.update, total })))
+    else fail Invalid { message: "the first message must be a start" }
+  var call = Call(Plan(start.options, start.forbidden))
+  send(edit connection, :started(wire.Started { update: start.update, total: call.ledger.total() }))
+  connection.flush()
+  connection.idle_timeout = answer_timeout
+
+  while call.advance() {
+    if call.proposal is some(car) {
+      id = call.ledger.accepted.size + call.ledger.refused.size + 1
+      named = call.ledger.plan.name_options(car)
+      send(edit connection, :ask(wire.Question {
+        id,
+        car: named,
+        covered: call.ledger.covered.size,
+      }))
+
+      take_answer(edit connection, edit call, id)
+    }
+
+    let_others_run()
+  }
+
+  send_report(edit connection, call)
+}
+
+// A bad answer gets an error, and the question stands, so that a slip doesn't cost the whole call.
+fn take_answer(edit connection: Connection, edit call: Call, id: Int) {
+  loop {
+    apply_answer(edit call, id, receive(edit connection)) catch Invalid(e) {
+      connection.send(wire.error_line(:invalid, e.message))
+      continue
+    }
+
+    return
+  }
+}
+
+fn apply_answer(edit call: Call, id: Int, answer: wire.FromCaller) {
+  match answer {
+    :accept(acceptance) if acceptance.id == id => call.accept()
+    :refuse(refusal) if refusal.id == id => call.refuse()
+    :accept(_) | :refuse(_) | :start(_) => fail Invalid { message: "question {id} needs an answer" }
+  }
+}
+
+fn send_report(edit connection: Connection, call: Call) {
+  plan = call.ledger.plan
+  for car in call.ledger.accepted {
+    send(edit connection, :test(wire.Test { car: plan.name_options(car) }))
+    let_others_run()
+  }
+
+  for Gap { pair, reason } in call.gaps() {
+    send(edit connection, :gap(wire.Gap { pair: plan.name_options([pair.low, pair.high]), reason }))
+    let_others_run()
+  }
+
+  send(edit connection, :done(summarize(call.ledger)))
+}
+
+fn summarize(ledger: Ledger) -> wire.Summary {
+  wire.Summary {
+    tests: ledger.accepted.size,
+    refused: ledger.refused.size,
+    covered: ledger.covered.size,
+    gaps: ledger.missing.size,
+    total: ledger.total(),
+  }
+}
+
+// Only a shutdown cancels a call.
+fn let_others_run() {
+  if not tasks.yield_now() { fail listener.EndReason.draining }
+}
+
+fn send(edit connection: Connection, message: wire.FromServer) {
+  connection.send(wire.encode(message))
 }
 
 fn receive(edit connection: Connection) -> wire.FromCaller {

@@ -1,18 +1,32 @@
 // The protocol's messages. Each is one line of JSON, whose "type" says which message it is.
 import json { Json }
+import ./picker { Reason }
 import ./plan { Invalid, Name, Named }
 
 pub const max_line_size = 1 << 20
 
-pub type FromCaller = start(Start)
+pub type FromCaller = start(Start) | accept(Acceptance) | refuse(Refusal)
 pub FromCaller is Json { tag = :member("type") }
 
 pub data Start { update: Name, options: Map<Name, List<Name>>, forbidden: List<Named> = [] }
+pub data Acceptance { id: Int }
+pub data Refusal { id: Int }
 
-pub type FromServer = started(Started) | error(Problem)
+pub type FromServer =
+  | started(Started)
+  | ask(Question)
+  | test(Test)
+  | gap(Gap)
+  | done(Summary)
+  | error(Problem)
+
 pub FromServer is Json { tag = :member("type") }
 
 pub data Started { update: Text, total: Int }
+pub data Question { id: Int, car: Named, covered: Int }
+pub data Test { car: Named }
+pub data Gap { pair: Named, reason: Reason }
+pub data Summary { tests: Int, refused: Int, covered: Int, gaps: Int, total: Int }
 pub data Problem { code: Code, message: Text }
 pub type Code = invalid | too_long | timed_out | full | shutting_down
 
