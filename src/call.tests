@@ -79,3 +79,19 @@ test "a plan that's hard to solve, but not too hard, is shown to be impossible" 
   call = run(Call(pigeonhole_plan(6, 5)), _ => panic("there's no car to ask for"))
   expect call.gaps().size == 300 and call.gaps().all(gap => gap.reason == :impossible)
 }
+
+fn list_length(sizes: [Int]) -> Int {
+  call = run(Call(plan_of(sizes)), _ => true)
+  expect call.gaps().is_empty()
+  call.ledger.accepted.size
+}
+
+test "the list is short" {
+  // This is the least possible, since the two largest categories alone make 240 pairs.
+  expect list_length([6, 4, 12, 20]) == 240
+
+  // Taking the first car that the search finds gives 21, 16 and 223.
+  expect list_length([3; 13]) <= 19
+  expect list_length([2; 64]) <= 14
+  expect list_length([10; 20]) <= 200
+}

@@ -1,9 +1,9 @@
 // Chooses which car to ask for next. It aims at one open pair, and fills in the rest of the car so
-// as to cover many others. A pair is open until it's covered or set aside as a gap.
-import bitset { BitSet }
+// as to cover many others.
 import random
 import ./ledger { Ledger }
 import ./plan { Car, Option, Pair, Plan, pairs_in }
+import ./prospects { Prospects }
 import ./search { Outcome, Space }
 
 // Why a pair wasn't covered.
@@ -19,9 +19,13 @@ const min_dead_ends = 100
 const max_dead_ends = 50_000
 const dead_ends_per_call = 5_000_000
 
+// Each proposal is the best of this many cars.
+const candidates = 12
+const polishing_rounds = 4
+
 pub type Picker {
   space: Space,
-  open: List<BitSet>,  // for each option, the others with which it makes an open pair
+  prospects: Prospects,
   gaps: Map<Pair, Reason> = Map(),
   dead_end_reserve: Int = dead_ends_per_call,
   rng: random.Rng = random.new(1),  // The seed is fixed, so that the same call gets the same cars.
@@ -29,16 +33,16 @@ pub type Picker {
 
 pub fn Picker.new(plan: Plan) -> Picker {
   space = Space(plan)
-  Picker { open: space.partners, space }
+  Picker { prospects: Prospects(space.partners), space }
 }
 
 pub type Pick = car(Car) | set_aside | finished
 
 // Does one pair's worth of work.
 pub fn Picker.pick(edit self, ledger: Ledger) -> Pick {
-  target = @choose_target() else return :finished
+  target = @prospects.best_target() else return :finished
   match @find_car(target, ledger.refused) {
-    :found(car) => return :car(car)
+    :found(car) => return :car(@best_car(car, target, ledger.refused))
     :no_car => @set_aside(target, @explain_no_car(target, ledger))
     :undecided => @set_aside(target, :undecided)
   }
@@ -47,29 +51,51 @@ pub fn Picker.pick(edit self, ledger: Ledger) -> Pick {
 }
 
 pub fn Picker.note_accepted(edit self, car: Car) {
-  for pair in pairs_in(car) { @close(pair) }
+  for pair in pairs_in(car) { @prospects.close(pair) }
 }
 
 // Says why a pair that's still missing wasn't covered.
 pub fn Picker.reason(self, pair: Pair) -> Reason { @gaps.get(pair) else :untried }
 
-// Starts with the options that have the most left to cover, since they set the list's length.
-fn Picker.choose_target(self) -> Pair? {
-  counts = @open.map(others => others.count())
-  first = try counts.find_max_by(count => count)
-  second = try @open[first].list().max_by(other => counts[other])
-  Pair(Option(first), Option(second))
-}
-
 fn Picker.find_car(edit self, target: Pair, refused: Set<Car>) -> Outcome {
   allowed = min(max_dead_ends, min_dead_ends + @dead_end_reserve)
   var budget = allowed
-  outcome = @space.find_car(target, refused, edit budget, (chosen, option) => {
-    F64(chosen.count(other => @open[option].has(other))) + @rng.float()
-  })
-
+  outcome = @search(target, refused, edit budget)
   @dead_end_reserve -= max(allowed - budget - min_dead_ends, 0)
   outcome
+}
+
+fn Picker.search(edit self, target: Pair, refused: Set<Car>, edit budget: Int) -> Outcome {
+  @space.find_car(target, refused, edit budget, (chosen, option) => {
+    F64(@prospects.gain_of_option(option, chosen)) + @rng.float()
+  })
+}
+
+// `first` is a car that has the target. This looks for a better one, but doesn't search hard.
+fn Picker.best_car(edit self, take first: Car, target: Pair, refused: Set<Car>) -> Car {
+  var cars: List<Car> = [first]
+  for _ in 1..candidates {
+    var budget = min_dead_ends
+    if @search(target, refused, edit budget) is :found(car) { cars.push(car) }
+  }
+
+  for edit car in cars { @polish(edit car, target, refused) }
+  cars.max_by(car => @prospects.gain_of_car(car)) else panic("there is a first car")
+}
+
+// Swaps each option outside the target for the best one that fits with the rest of the car.
+fn Picker.polish(edit self, edit car: Car, target: Pair, refused: Set<Car>) {
+  for _ in 0..polishing_rounds {
+    for category in 0..car.size {
+      if car[category] == target.low or car[category] == target.high { continue }
+
+      previous = car.remove(category)
+      best = @space.options_that_fit(category, car)
+        .max_by(option => (@prospects.gain_of_option(option, car), @rng.float()))
+      car.insert(category, best else panic("the previous option fits"))
+      if refused.has(car) { car[category] = previous }
+    }
+  }
 }
 
 // Tells whether the plan alone rules the pair out, or it takes the refusals too.
@@ -82,11 +108,6 @@ fn Picker.explain_no_car(edit self, target: Pair, ledger: Ledger) -> Reason {
 }
 
 fn Picker.set_aside(edit self, pair: Pair, reason: Reason) {
-  @close(pair)
+  @prospects.close(pair)
   @gaps[pair] = reason
-}
-
-fn Picker.close(edit self, pair: Pair) {
-  @open[pair.low].remove(pair.high)
-  @open[pair.high].remove(pair.low)
 }

@@ -26,6 +26,14 @@ pub fn Space.new(plan: Plan) -> Space {
   Space { spans, partners }
 }
 
+// Returns the category's options that can go with all of `others`.
+pub fn Space.options_that_fit(self, category: Size, others: [Option]) -> List<Option> {
+  Span { from, to } = @spans[category]
+  List
+    .filled_by(to - from, i => Option(from + i))
+    .filter(option => others.all(other => @partners[option].has(other)))
+}
+
 pub type Outcome = found(Car) | no_car | undecided
 
 // Looks for a car that has the pair and isn't among `refused`. Each dead end uses up one of
