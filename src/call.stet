@@ -2,7 +2,8 @@
 // if the ledger allows it.
 import ./ledger { Ledger, is_worth_asking }
 import ./picker { Picker, Reason }
-import ./plan { Car, Pair, Plan }
+import ./plan { Car, Invalid, Option, Pair, Plan }
+import ./search { Shortage }
 
 pub type Call {
   pub readonly ledger: Ledger,
@@ -47,12 +48,29 @@ pub fn Call.accept(edit self) {
   @picker.note_accepted(car)
 }
 
-pub fn Call.refuse(edit self) {
-  claim old @proposal is some(car) and @ledger.refused.has(car)
+// `lacking` may name an option or a pair in the proposal that the caller can't supply in any car.
+pub fn Call.refuse(edit self, lacking: [Option] = []) {
+  claim if succeeds { old @proposal is some(car) and @ledger.refused.has(car) }
+  claim if fails { identical(self, old self) }
   claim @ledger.accepted == old @ledger.accepted
 
-  car = @proposal.take() else panic("there is no proposal to refuse")
+  car = @proposal else panic("there is no proposal to refuse")
+  if shortage_in(car, lacking) is some(shortage) { @picker.note_shortage(shortage) }
   @ledger.refuse(car)
+  @proposal = none
+}
+
+fn shortage_in(car: Car, lacking: [Option]) -> Shortage? {
+  if not lacking.all(option => car.has(option)) {
+    fail Invalid { message: "lacking may only name options of the proposed car" }
+  }
+
+  match lacking {
+    [] => none
+    [option] => :option(option)
+    [a, b] => :pair(Pair(a, b))
+    else => fail Invalid { message: "lacking may name at most two options" }
+  }
 }
 
 pub data Gap { pair: Pair, reason: Reason }

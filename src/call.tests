@@ -19,7 +19,16 @@ fn run(take call: Call, can_supply: fn([Int]) -> Bool) -> Call {
 }
 
 // What a caller has seen, and what it can work out from that by listing every car.
-type Model { world: World, accepted: List<List<Int>> = [], refused: List<List<Int>> = [] }
+type Model {
+  world: World,
+  accepted: List<List<Int>> = [],
+  refused: List<List<Int>> = [],
+  lacking: List<List<Int>> = [],
+}
+
+fn Model.is_ruled_out(self, car: List<Int>) -> Bool {
+  @refused.has(car) or @lacking.any(options => options.all(option => car.has(option)))
+}
 
 fn Model.missing(self) -> List<(Int, Int)> {
   @world.pairs().filter(pair => not @accepted.any(car => has_both(car, pair)))
@@ -27,7 +36,7 @@ fn Model.missing(self) -> List<(Int, Int)> {
 
 fn Model.check_proposal(self, car: List<Int>) {
   expect @world.cars().has(car)
-  expect not @refused.has(car)
+  expect not @is_ruled_out(car)
   expect @missing().any(pair => has_both(car, pair))
 }
 
@@ -42,7 +51,7 @@ fn Model.check_gaps(self, gaps: [Gap]) {
     cars = @world.cars().filter(car => has_both(car, (pair.low, pair.high)))
     match reason {
       :impossible => expect cars.is_empty()
-      :unavailable => expect not cars.is_empty() and cars.all(car => @refused.has(car))
+      :unavailable => expect not cars.is_empty() and cars.all(car => @is_ruled_out(car))
       :undecided | :untried => panic("a small call that ran to its end can't leave a pair {reason}")
     }
   }
@@ -57,8 +66,10 @@ test "a call keeps every rule, whatever is refused" (seed: u64) {
   while call.next_car() is some(car) {
     model.check_proposal(car)
     if rng.chance(refusal_rate) {
-      call.refuse()
+      lacking = if rng.chance(0.2) { rng.sample(car, rng.between(1, 2)) } else { [] }
+      call.refuse(lacking.map(number => Option(number)))
       model.refused.push(car)
+      if not lacking.is_empty() { model.lacking.push(lacking) }
     } else {
       call.accept()
       model.accepted.push(car)
@@ -94,4 +105,11 @@ test "the list is short" {
   expect list_length([3; 13]) <= 19
   expect list_length([2; 64]) <= 14
   expect list_length([10; 20]) <= 200
+}
+
+test "a refusal can't blame three options" {
+  var call = Call(plan_of([1, 1, 1]))
+  expect call.next_car() == [0, 1, 2]
+  expect call.refuse([0, 1, 2]) fails Invalid { .. }
+  expect call.proposal == [0, 1, 2] and call.ledger.refused.is_empty()
 }

@@ -64,12 +64,33 @@ fn field(lines: [Text], name: Str) -> Text {
 }
 
 test "a bad answer changes nothing, and the question stands" with scenarios {
-  line = each("yes", accept(1), refuse(1), accept(3), `{"type":"accept"}`, small_start())
+  line = each(
+    "yes",
+    accept(1),
+    refuse(1),
+    accept(3),
+    `{"type":"accept"}`,
+    `{"type":"refuse","id":2,"lacking":{"engine":"steam"}}`,
+    `{"type":"refuse","id":2,"lacking":{"engine":"v8"}}`,
+    small_start(),
+  )
   with_server(() => {
     _ = send("a", small_start())
     _ = send("a", refuse(1))
     expect field(send("a", line), "code") == `"invalid"`
     expect field(send("a", accept(2)), "covered") == "1"
+  })
+}
+
+test "one refusal can rule out an option" with scenarios {
+  with_server(() => {
+    _ = send("a", small_start())
+    expect send("a", `{"type":"refuse","id":1,"lacking":{"engine":"ev"}}`)
+      == [`{"type":"ask","id":2,"car":{"engine":"v8","region":"US"},"covered":0}`]
+    expect send("a", accept(2))[1..3] == [
+      `{"type":"gap","pair":{"engine":"ev","region":"EU"},"reason":"unavailable"}`,
+      `{"type":"gap","pair":{"engine":"ev","region":"US"},"reason":"unavailable"}`,
+    ]
   })
 }
 

@@ -4,7 +4,7 @@ import random
 import ./ledger { Ledger }
 import ./plan { Car, Option, Pair, Plan, pairs_in }
 import ./prospects { Prospects }
-import ./search { Outcome, Space }
+import ./search { Outcome, Shortage, Space }
 
 // Why a pair wasn't covered.
 pub type Reason =
@@ -24,7 +24,8 @@ const candidates = 12
 const polishing_rounds = 4
 
 pub type Picker {
-  space: Space,
+  permitted: Space,  // what the plan allows
+  available: Space,  // the same, without what the caller has said that it lacks
   prospects: Prospects,
   gaps: Map<Pair, Reason> = Map(),
   dead_end_reserve: Int = dead_ends_per_call,
@@ -33,7 +34,7 @@ pub type Picker {
 
 pub fn Picker.new(plan: Plan) -> Picker {
   space = Space(plan)
-  Picker { prospects: Prospects(space.partners), space }
+  Picker { prospects: Prospects(space.partners), permitted: space, available: space }
 }
 
 pub type Pick = car(Car) | set_aside | finished
@@ -54,19 +55,27 @@ pub fn Picker.note_accepted(edit self, car: Car) {
   for pair in pairs_in(car) { @prospects.close(pair) }
 }
 
+pub fn Picker.note_shortage(edit self, shortage: Shortage) { @available.rule_out(shortage) }
+
 // Says why a pair that's still missing wasn't covered.
 pub fn Picker.reason(self, pair: Pair) -> Reason { @gaps.get(pair) else :untried }
 
+// Takes one search's budget from the reserve. The caller puts back what it doesn't use.
+fn Picker.draw_budget(edit self) -> Int {
+  budget = min(min_dead_ends + @dead_end_reserve, max_dead_ends)
+  @dead_end_reserve -= budget - min_dead_ends
+  budget
+}
+
 fn Picker.find_car(edit self, target: Pair, refused: Set<Car>) -> Outcome {
-  allowed = min(max_dead_ends, min_dead_ends + @dead_end_reserve)
-  var budget = allowed
+  var budget = @draw_budget()
   outcome = @search(target, refused, edit budget)
-  @dead_end_reserve -= max(allowed - budget - min_dead_ends, 0)
+  @dead_end_reserve += budget
   outcome
 }
 
 fn Picker.search(edit self, target: Pair, refused: Set<Car>, edit budget: Int) -> Outcome {
-  @space.find_car(target, refused, edit budget, (chosen, option) => {
+  @available.find_car(target, refused, edit budget, (chosen, option) => {
     F64(@prospects.gain_of_option(option, chosen)) + @rng.float()
   })
 }
@@ -90,7 +99,7 @@ fn Picker.polish(edit self, edit car: Car, target: Pair, refused: Set<Car>) {
       if car[category] == target.low or car[category] == target.high { continue }
 
       previous = car.remove(category)
-      best = @space.options_that_fit(category, car)
+      best = @available.options_that_fit(category, car)
         .max_by(option => (@prospects.gain_of_option(option, car), @rng.float()))
       car.insert(category, best else panic("the previous option fits"))
       if refused.has(car) { car[category] = previous }
@@ -100,11 +109,12 @@ fn Picker.polish(edit self, edit car: Car, target: Pair, refused: Set<Car>) {
 
 // Tells whether the plan alone rules the pair out, or it takes the refusals too.
 fn Picker.explain_no_car(edit self, target: Pair, ledger: Ledger) -> Reason {
-  if ledger.refused.is_empty() or @find_car(target, Set()) is :no_car {
-    :impossible
-  } else {
-    :unavailable
-  }
+  if ledger.refused.is_empty() { return :impossible }
+
+  var budget = @draw_budget()
+  outcome = @permitted.find_car(target, Set(), edit budget, (_, _) => 0.0)
+  @dead_end_reserve += budget
+  if outcome is :no_car { :impossible } else { :unavailable }
 }
 
 fn Picker.set_aside(edit self, pair: Pair, reason: Reason) {

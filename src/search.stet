@@ -26,6 +26,21 @@ pub fn Space.new(plan: Plan) -> Space {
   Space { spans, partners }
 }
 
+// Something that the caller can't supply in any car.
+pub type Shortage = option(Option) | pair(Pair)
+
+pub fn Space.rule_out(edit self, shortage: Shortage) {
+  match shortage {
+    :option(option) => for other in @partners[option].list() { @separate(option, other) }
+    :pair(pair) => @separate(pair.low, pair.high)
+  }
+}
+
+fn Space.separate(edit self, a: Size, b: Size) {
+  @partners[a].remove(b)
+  @partners[b].remove(a)
+}
+
 // Returns the category's options that can go with all of `others`.
 pub fn Space.options_that_fit(self, category: Size, others: [Option]) -> List<Option> {
   Span { from, to } = @spans[category]

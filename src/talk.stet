@@ -65,7 +65,9 @@ fn take_answer(edit connection: Connection, edit call: Call, id: Int) {
 fn apply_answer(edit call: Call, id: Int, answer: wire.FromCaller) {
   match answer {
     :accept(acceptance) if acceptance.id == id => call.accept()
-    :refuse(refusal) if refusal.id == id => call.refuse()
+    :refuse(refusal) if refusal.id == id => {
+      call.refuse(call.ledger.plan.find_options(refusal.lacking))
+    }
     :accept(_) | :refuse(_) | :start(_) => fail Invalid { message: "question {id} needs an answer" }
   }
 }

@@ -10,7 +10,7 @@ pub FromCaller is Json { tag = :member("type") }
 
 pub data Start { update: Name, options: Map<Name, List<Name>>, forbidden: List<Named> = [] }
 pub data Acceptance { id: Int }
-pub data Refusal { id: Int }
+pub data Refusal { id: Int, lacking: Named = Map() }
 
 pub type FromServer =
   | started(Started)
