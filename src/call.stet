@@ -1,7 +1,7 @@
 // One call, without its connection. The picker suggests cars, but a car only becomes the proposal
 // if the ledger allows it.
 import ./ledger { Ledger, is_worth_asking }
-import ./picker { Picker, Reason }
+import ./picker { Attempts, Picker, Reason, default_attempts }
 import ./plan { Car, Invalid, Option, Pair, Plan }
 import ./search { Shortage }
 
@@ -17,10 +17,10 @@ pub type Call {
   claim every method { @ledger.refused.has_all(old @ledger.refused) }
   claim every method { identical(@ledger.plan, old @ledger.plan) }
 
-pub fn Call.new(take plan: Plan) -> Call {
+pub fn Call.new(take plan: Plan, attempts: Attempts = default_attempts) -> Call {
   claim identical(result.ledger.plan, plan) and result.ledger.accepted.is_empty()
 
-  Call { picker: Picker(plan), ledger: Ledger(plan) }
+  Call { picker: Picker(plan, attempts), ledger: Ledger(plan) }
 }
 
 // Does a short piece of work, which may end in a proposal. Returns false if the call is finished.
@@ -55,7 +55,11 @@ pub fn Call.refuse(edit self, lacking: [Option] = []) {
   claim @ledger.accepted == old @ledger.accepted
 
   car = @proposal else panic("there is no proposal to refuse")
-  if shortage_in(car, lacking) is some(shortage) { @picker.note_shortage(shortage) }
+  match shortage_in(car, lacking) {
+    some(shortage) => @picker.note_shortage(shortage)
+    none => @picker.note_unexplained_refusal()
+  }
+
   @ledger.refuse(car)
   @proposal = none
 }

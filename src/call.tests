@@ -21,6 +21,7 @@ fn run(take call: Call, can_supply: fn([Int]) -> Bool) -> Call {
 // What a caller has seen, and what it can work out from that by listing every car.
 type Model {
   world: World,
+  attempts: Attempts,
   accepted: List<List<Int>> = [],
   refused: List<List<Int>> = [],
   lacking: List<List<Int>> = [],
@@ -52,6 +53,7 @@ fn Model.check_gaps(self, gaps: [Gap]) {
     match reason {
       :impossible => expect cars.is_empty()
       :unavailable => expect not cars.is_empty() and cars.all(car => @is_ruled_out(car))
+      :given_up => expect cars.count(car => @refused.has(car)) >= @attempts
       :undecided | :untried => panic("a small call that ran to its end can't leave a pair {reason}")
     }
   }
@@ -59,8 +61,8 @@ fn Model.check_gaps(self, gaps: [Gap]) {
 
 test "a call keeps every rule, whatever is refused" (seed: u64) {
   var rng = random.new(seed)
-  var model = Model { world: random_world(edit rng) }
-  var call = Call(model.world.plan())
+  var model = Model { world: random_world(edit rng), attempts: rng.between(1, 20) }
+  var call = Call(model.world.plan(), model.attempts)
   refusal_rate = rng.float()
 
   while call.next_car() is some(car) {
@@ -112,4 +114,10 @@ test "a refusal can't blame three options" {
   expect call.next_car() == [0, 1, 2]
   expect call.refuse([0, 1, 2]) fails Invalid { .. }
   expect call.proposal == [0, 1, 2] and call.ledger.refused.is_empty()
+}
+
+test "a caller who refuses everything isn't asked for all of a billion cars" {
+  call = run(Call(plan_of([2; 30]), attempts: 3), _ => false)
+  expect call.ledger.refused.size == 3 * call.ledger.total()
+  expect call.gaps().all(gap => gap.reason == :given_up)
 }

@@ -94,6 +94,14 @@ test "one refusal can rule out an option" with scenarios {
   })
 }
 
+test "the caller chooses when to give up on a pair" with scenarios {
+  with_server(() => {
+    _ = send("a", small_start().replace(`"update"`, `"attempts":1,"update"`))
+    lines = send("a", "{refuse(1)}\n{accept(2)}\n{accept(3)}")
+    expect lines.has(`{"type":"gap","pair":{"engine":"ev","region":"US"},"reason":"given_up"}`)
+  })
+}
+
 test "a caller has 15 minutes for each answer" with scenarios {
   with_server(() => {
     _ = send("a", small_start())
@@ -120,6 +128,7 @@ test "a bad first line gets an error, and closes the connection" with scenarios 
     "",
     accept(1),
     small_start(update: ""),
+    small_start().replace(`"update"`, `"attempts":0,"update"`),
     small_start().replace("forbidden", "forbiden"),
     small_start().replace(`"region":[`, `"engine":[`),
     small_start().replace(`"region":"EU"`, `"region":"Mars"`),

@@ -10,8 +10,13 @@ import ./search { Outcome, Shortage, Space }
 pub type Reason =
   | impossible   // Every car that has it also has a forbidden pairing.
   | unavailable  // The caller can't supply any permitted car that has it.
+  | given_up     // As many cars were aimed at it, and refused, as the caller allowed.
   | undecided    // The search neither found a car nor showed that there's none.
   | untried      // The call ended while it was still open.
+
+// How many cars that are aimed at one pair may be refused without a reason.
+pub type Attempts = Int where it >= 1
+pub const default_attempts = 10
 
 // Each search may meet `min_dead_ends`. A harder one draws on a reserve for the whole call, so that
 // a plan in which every pair is hard still finishes.
@@ -27,14 +32,17 @@ pub type Picker {
   permitted: Space,  // what the plan allows
   available: Space,  // the same, without what the caller has said that it lacks
   prospects: Prospects,
+  attempts: Attempts,
+  target: Pair? = none,  // what the latest car was aimed at
+  failed_attempts: Map<Pair, Int> = Map(),
   gaps: Map<Pair, Reason> = Map(),
   dead_end_reserve: Int = dead_ends_per_call,
   rng: random.Rng = random.new(1),  // The seed is fixed, so that the same call gets the same cars.
 }
 
-pub fn Picker.new(plan: Plan) -> Picker {
+pub fn Picker.new(plan: Plan, attempts: Attempts = default_attempts) -> Picker {
   space = Space(plan)
-  Picker { prospects: Prospects(space.partners), permitted: space, available: space }
+  Picker { prospects: Prospects(space.partners), permitted: space, available: space, attempts }
 }
 
 pub type Pick = car(Car) | set_aside | finished
@@ -42,6 +50,7 @@ pub type Pick = car(Car) | set_aside | finished
 // Does one pair's worth of work.
 pub fn Picker.pick(edit self, ledger: Ledger) -> Pick {
   target = @prospects.best_target() else return :finished
+  @target = target
   match @find_car(target, ledger.refused) {
     :found(car) => return :car(@best_car(car, target, ledger.refused))
     :no_car => @set_aside(target, @explain_no_car(target, ledger))
@@ -55,7 +64,14 @@ pub fn Picker.note_accepted(edit self, car: Car) {
   for pair in pairs_in(car) { @prospects.close(pair) }
 }
 
+// A refusal that names a shortage isn't a failed attempt, since that shortage won't come up again.
 pub fn Picker.note_shortage(edit self, shortage: Shortage) { @available.rule_out(shortage) }
+
+pub fn Picker.note_unexplained_refusal(edit self) {
+  target = @target else panic("a refusal follows a pick")
+  @failed_attempts.increment(target)
+  if @failed_attempts.get(target) == @attempts { @set_aside(target, :given_up) }
+}
 
 // Says why a pair that's still missing wasn't covered.
 pub fn Picker.reason(self, pair: Pair) -> Reason { @gaps.get(pair) else :untried }

@@ -26,7 +26,7 @@ pub fn handle_call(edit connection: Connection) {
 fn run_call(edit connection: Connection) {
   :start(start) = receive(edit connection)
     else fail Invalid { message: "the first message must be a start" }
-  var call = Call(Plan(start.options, start.forbidden))
+  var call = Call(Plan(start.options, start.forbidden), start.attempts)
   send(edit connection, :started(wire.Started { update: start.update, total: call.ledger.total() }))
   connection.flush()
   connection.idle_timeout = answer_timeout

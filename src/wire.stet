@@ -1,6 +1,6 @@
 // The protocol's messages. Each is one line of JSON, whose "type" says which message it is.
 import json { Json }
-import ./picker { Reason }
+import ./picker { Attempts, Reason, default_attempts }
 import ./plan { Invalid, Name, Named }
 
 pub const max_line_size = 1 << 20
@@ -8,7 +8,13 @@ pub const max_line_size = 1 << 20
 pub type FromCaller = start(Start) | accept(Acceptance) | refuse(Refusal)
 pub FromCaller is Json { tag = :member("type") }
 
-pub data Start { update: Name, options: Map<Name, List<Name>>, forbidden: List<Named> = [] }
+pub data Start {
+  update: Name,
+  options: Map<Name, List<Name>>,
+  forbidden: List<Named> = [],
+  attempts: Attempts = default_attempts,
+}
+
 pub data Acceptance { id: Int }
 pub data Refusal { id: Int, lacking: Named = Map() }
 
