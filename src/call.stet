@@ -57,7 +57,7 @@ pub fn Call.refuse(edit self, lacking: [Option] = []) {
   car = @proposal else panic("there is no proposal to refuse")
   match shortage_in(car, lacking) {
     some(shortage) => @picker.note_shortage(shortage)
-    none => @picker.note_unexplained_refusal()
+    none => @picker.note_unexplained_refusal(car)
   }
 
   @ledger.refuse(car)

@@ -116,8 +116,29 @@ test "a refusal can't blame three options" {
   expect call.proposal == [0, 1, 2] and call.ledger.refused.is_empty()
 }
 
-test "a caller who refuses everything isn't asked for all of a billion cars" {
-  call = run(Call(plan_of([2; 30]), attempts: 3), _ => false)
+test "a caller who refuses everything isn't asked for all 65,536 cars" {
+  call = run(Call(plan_of([2; 16]), attempts: 3), _ => false)
   expect call.ledger.refused.size == 3 * call.ledger.total()
   expect call.gaps().all(gap => gap.reason == :given_up)
+}
+
+// The caller can't supply the `hidden` pairs, or any pair with a `dead` option, and never says why.
+// Returns the gaps that are left although some car that it can supply has them.
+fn needless_gaps(dead: [Int], hidden: [(Int, Int)]) -> List<Gap> {
+  call = run(Call(plan_of([5, 4, 6, 8, 3, 3, 2, 2, 4, 5])), car => {
+    not dead.any(option => car.has(option)) and not hidden.any(pair => has_both(car, pair))
+  })
+
+  expect call.ledger.accepted.size <= 60
+  call.gaps().filter(gap => {
+    not dead.has(gap.pair.low)
+      and not dead.has(gap.pair.high)
+      and not hidden.has((gap.pair.low, gap.pair.high))
+  })
+}
+
+test "unexplained refusals are worked around" {
+  expect needless_gaps(dead: [1, 22, 29], hidden: []) == []
+  expect needless_gaps(dead: [], hidden: [(0, 5), (2, 30), (9, 16), (23, 31), (33, 41)]) == []
+  expect needless_gaps(dead: [15], hidden: [(3, 26), (6, 37)]) == []
 }

@@ -71,12 +71,12 @@ test "a bad answer changes nothing, and the question stands" with scenarios {
     accept(3),
     `{"type":"accept"}`,
     `{"type":"refuse","id":2,"lacking":{"engine":"steam"}}`,
-    `{"type":"refuse","id":2,"lacking":{"engine":"v8"}}`,
+    `{"type":"refuse","id":2,"lacking":{"engine":"ev"}}`,
     small_start(),
   )
   with_server(() => {
     _ = send("a", small_start())
-    _ = send("a", refuse(1))
+    expect field(send("a", refuse(1)), "car") == `{"engine":"v8","region":"US"}`
     expect field(send("a", line), "code") == `"invalid"`
     expect field(send("a", accept(2)), "covered") == "1"
   })

@@ -2,8 +2,8 @@
 // as to cover many others.
 import random
 import ./ledger { Ledger }
-import ./plan { Car, Option, Pair, Plan, pairs_in }
-import ./prospects { Prospects }
+import ./plan { Car, Option, Pair, Plan }
+import ./prospects { Prospects, Worth, chance_of_supply }
 import ./search { Outcome, Shortage, Space }
 
 // Why a pair wasn't covered.
@@ -24,8 +24,11 @@ const min_dead_ends = 100
 const max_dead_ends = 50_000
 const dead_ends_per_call = 5_000_000
 
-// Each proposal is the best of this many cars.
-const candidates = 12
+// Each proposal is the best of several cars. A small plan can afford to compare more of them.
+fn candidates_for(plan: Plan) -> Int {
+  (100_000 / (plan.options.size * plan.categories.size)).clamp(10, 50)
+}
+
 const polishing_rounds = 4
 
 pub type Picker {
@@ -33,6 +36,7 @@ pub type Picker {
   available: Space,  // the same, without what the caller has said that it lacks
   prospects: Prospects,
   attempts: Attempts,
+  candidates: Int,
   target: Pair? = none,  // what the latest car was aimed at
   failed_attempts: Map<Pair, Int> = Map(),
   gaps: Map<Pair, Reason> = Map(),
@@ -42,7 +46,13 @@ pub type Picker {
 
 pub fn Picker.new(plan: Plan, attempts: Attempts = default_attempts) -> Picker {
   space = Space(plan)
-  Picker { prospects: Prospects(space.partners), permitted: space, available: space, attempts }
+  Picker {
+    prospects: Prospects(space.partners, plan.categories.size),
+    permitted: space,
+    available: space,
+    attempts,
+    candidates: candidates_for(plan),
+  }
 }
 
 pub type Pick = car(Car) | set_aside | finished
@@ -60,14 +70,13 @@ pub fn Picker.pick(edit self, ledger: Ledger) -> Pick {
   :set_aside
 }
 
-pub fn Picker.note_accepted(edit self, car: Car) {
-  for pair in pairs_in(car) { @prospects.close(pair) }
-}
+pub fn Picker.note_accepted(edit self, car: Car) { @prospects.note_accepted(car) }
 
 // A refusal that names a shortage isn't a failed attempt, since that shortage won't come up again.
 pub fn Picker.note_shortage(edit self, shortage: Shortage) { @available.rule_out(shortage) }
 
-pub fn Picker.note_unexplained_refusal(edit self) {
+pub fn Picker.note_unexplained_refusal(edit self, car: Car) {
+  @prospects.note_refused(car)
   target = @target else panic("a refusal follows a pick")
   @failed_attempts.increment(target)
   if @failed_attempts.get(target) == @attempts { @set_aside(target, :given_up) }
@@ -92,33 +101,39 @@ fn Picker.find_car(edit self, target: Pair, refused: Set<Car>) -> Outcome {
 
 fn Picker.search(edit self, target: Pair, refused: Set<Car>, edit budget: Int) -> Outcome {
   @available.find_car(target, refused, edit budget, (chosen, option) => {
-    F64(@prospects.gain_of_option(option, chosen)) + @rng.float()
+    Worth { gain, risk } = @prospects.worth_of_option(option, chosen)
+    (F64(gain) + 1.0 + @rng.float()) * chance_of_supply(risk)
   })
 }
 
 // `first` is a car that has the target. This looks for a better one, but doesn't search hard.
 fn Picker.best_car(edit self, take first: Car, target: Pair, refused: Set<Car>) -> Car {
   var cars: List<Car> = [first]
-  for _ in 1..candidates {
+  for _ in 1..@candidates {
     var budget = min_dead_ends
     if @search(target, refused, edit budget) is :found(car) { cars.push(car) }
   }
 
   for edit car in cars { @polish(edit car, target, refused) }
-  cars.max_by(car => @prospects.gain_of_car(car)) else panic("there is a first car")
+  cars.max_by(car => @prospects.worth_of_car(car).expected_gain())
+    else panic("there is a first car")
 }
 
 // Swaps each option outside the target for the best one that fits with the rest of the car.
 fn Picker.polish(edit self, edit car: Car, target: Pair, refused: Set<Car>) {
+  var worth = @prospects.worth_of_car(car)
   for _ in 0..polishing_rounds {
     for category in 0..car.size {
       if car[category] == target.low or car[category] == target.high { continue }
 
       previous = car.remove(category)
-      best = @available.options_that_fit(category, car)
-        .max_by(option => (@prospects.gain_of_option(option, car), @rng.float()))
-      car.insert(category, best else panic("the previous option fits"))
-      if refused.has(car) { car[category] = previous }
+      rest = worth.minus(@prospects.worth_of_option(previous, car))
+      (best, best_worth) = @available.options_that_fit(category, car)
+          .map(option => (option, rest.plus(@prospects.worth_of_option(option, car))))
+          .max_by(((_, each)) => (each.expected_gain(), @rng.float()))
+        else panic("the previous option fits")
+      car.insert(category, best)
+      if refused.has(car) { car[category] = previous } else { worth = best_worth }
     }
   }
 }
