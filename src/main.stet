@@ -8,6 +8,7 @@ import net
 import tasks
 import server/listener
 import ./talk
+import ./updates { Updates }
 
 data Options is cli.Cli {
   listen: net.Address,  // where callers connect
@@ -16,15 +17,17 @@ data Options is cli.Cli {
 // The exit code is 2 for a bad option, and 1 for any other failure.
 fn main() {
   Options { listen: address } = cli.read<Options>("fleet-picker")
-  cores.each(cores.count(), _ => {
-    has_listened = listener.serve(
-      address.host,
-      address.port,
-      talk.options,
-      port => Console.line("listening on {address.line_with_port(port)}"),
-      connection => talk.handle_call(edit connection),
-      talk.send_goodbye,
-    )
-    if not has_listened { tasks.quit(1) }
-  })
+  with Updates = updates.new() {
+    cores.each(cores.count(), _ => {
+      has_listened = listener.serve(
+        address.host,
+        address.port,
+        talk.options,
+        port => Console.line("listening on {address.line_with_port(port)}"),
+        connection => talk.handle_call(edit connection),
+        talk.send_goodbye,
+      )
+      if not has_listened { tasks.quit(1) }
+    })
+  }
 }

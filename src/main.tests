@@ -1,6 +1,7 @@
 // These tests run the real main on a simulated network and clock.
 import json
-import server/scenarios { checkpoint, send_sigterm, wait, write_bytes }
+import tasks
+import server/scenarios { checkpoint, close, send_sigterm, wait, write_bytes }
 
 fn with_server(scenario: fn()) {
   scenarios.run(main, settings: ["--listen", "127.0.0.1:8090"], scenario)
@@ -99,6 +100,55 @@ test "the caller chooses when to give up on a pair" with scenarios {
     _ = send("a", small_start().replace(`"update"`, `"attempts":1,"update"`))
     lines = send("a", "{refuse(1)}\n{accept(2)}\n{accept(3)}")
     expect lines.has(`{"type":"gap","pair":{"engine":"ev","region":"US"},"reason":"given_up"}`)
+  })
+}
+
+test "of several calls that start at once for one update, just one runs" with scenarios {
+  with_server(() => {
+    replies = simulate(only: [], () => tasks.map_index(3, i => send("client-{i}", small_start())))
+    turned_away = replies.filter(lines => lines.has("(closed)"))
+    expect turned_away.map(lines => fatal_error(lines)) == ["busy", "busy"]
+  })
+}
+
+// Runs a call to its end, refusing one question, and returns the last lines.
+fn refuse_one(update: Str, refused: Int) -> List<Text> {
+  var lines = send(update, small_start(update))
+  for id in 1..=3 {
+    lines = send(update, if id == refused { refuse(id) } else { accept(id) })
+  }
+
+  lines
+}
+
+test "calls for different updates don't affect each other" with scenarios {
+  with_server(() => {
+    alone = List.filled_by(3, i => refuse_one("alone-{i}", i + 1))
+    together = simulate(only: [], () => tasks.map_index(3, i => refuse_one("ota-{i}", i + 1)))
+    expect together == alone and Set.of(alone).size == 3
+  })
+}
+
+type Ending = finished | dropped | timed_out | bad_plan
+
+test "an update is free again however its call ends" with scenarios {
+  ending = each(Ending.all)
+  with_server(() => {
+    match ending {
+      :finished => _ = refuse_one("ota-1", 1)
+      :dropped => {
+        _ = send("a", small_start())
+        close("a")
+        wait(1s)
+      }
+      :timed_out => {
+        _ = send("a", small_start())
+        wait(16m)
+      }
+      :bad_plan => _ = send("a", small_start().replace(`"US"`, `"EU"`))
+    }
+
+    expect send("b", small_start())[0] == `{"type":"started","update":"ota-1","total":3}`
   })
 }
 

@@ -5,6 +5,7 @@ import server/listener { Connection }
 import ./call { Call, Gap }
 import ./ledger { Ledger }
 import ./plan { Invalid, Plan }
+import ./updates
 import ./wire
 
 // Somebody may have to go and look for the car.
@@ -26,28 +27,35 @@ pub fn handle_call(edit connection: Connection) {
 fn run_call(edit connection: Connection) {
   :start(start) = receive(edit connection)
     else fail Invalid { message: "the first message must be a start" }
+  hold = updates.hold(start.update)
+    else return connection.send(wire.error_line(:busy, "{start.update} already has a call open"))
+
   var call = Call(Plan(start.options, start.forbidden), start.attempts)
   send(edit connection, :started(wire.Started { update: start.update, total: call.ledger.total() }))
   connection.flush()
   connection.idle_timeout = answer_timeout
+  pick_cars(edit connection, edit call)
 
+  // This comes before the report, so a caller who has read that can call again at once.
+  hold.end()
+  send_report(edit connection, call)
+}
+
+fn pick_cars(edit connection: Connection, edit call: Call) {
   while call.advance() {
     if call.proposal is some(car) {
-      id = call.ledger.accepted.size + call.ledger.refused.size + 1
-      named = call.ledger.plan.name_options(car)
-      send(edit connection, :ask(wire.Question {
-        id,
-        car: named,
+      question = wire.Question {
+        id: call.ledger.accepted.size + call.ledger.refused.size + 1,
+        car: call.ledger.plan.name_options(car),
         covered: call.ledger.covered.size,
-      }))
+      }
 
-      take_answer(edit connection, edit call, id)
+      send(edit connection, :ask(question))
+      take_answer(edit connection, edit call, question.id)
     }
 
     let_others_run()
   }
-
-  send_report(edit connection, call)
 }
 
 // A bad answer gets an error, and the question stands, so that a slip doesn't cost the whole call.

@@ -34,7 +34,7 @@ pub data Test { car: Named }
 pub data Gap { pair: Named, reason: Reason }
 pub data Summary { tests: Int, refused: Int, covered: Int, gaps: Int, total: Int }
 pub data Problem { code: Code, message: Text }
-pub type Code = invalid | too_long | timed_out | full | shutting_down
+pub type Code = invalid | busy | too_long | timed_out | full | shutting_down
 
 // An unknown field is an error, or a misspelled "forbidden" would forbid nothing.
 pub fn decode(line: [u8]) -> FromCaller {
