@@ -5,10 +5,20 @@ import ./picker { Attempts, Picker, Reason, default_attempts }
 import ./plan { Car, Invalid, Option, Pair, Plan }
 import ./search { Shortage }
 
+// Every refused car has to be remembered, so this bounds a call's memory.
+const default_max_refusals = 100_000
+
+pub type Ending =
+  | finished  // Every pair is covered or was set aside.
+  | stopped   // The caller had had enough.
+  | too_many_refusals
+
 pub type Call {
   pub readonly ledger: Ledger,
   pub readonly proposal: Car? = none,  // the car that the caller has to accept or refuse
+  pub readonly ending: Ending? = none,
   picker: Picker,
+  max_refusals: Int = default_max_refusals,
 }
   // A proposal has no forbidden pairing, covers a new pair, and has never been refused.
   claim if @proposal is some(car) { is_worth_asking(@ledger, car) }
@@ -23,10 +33,15 @@ pub fn Call.new(take plan: Plan, attempts: Attempts = default_attempts) -> Call 
   Call { picker: Picker(plan, attempts), ledger: Ledger(plan) }
 }
 
-// Does a short piece of work, which may end in a proposal. Returns false if the call is finished.
-pub fn Call.advance(edit self) -> Bool {
-  require @proposal is none
+// Does a short piece of work, after which there may be a proposal or an ending.
+pub fn Call.advance(edit self) {
+  require @proposal is none and @ending is none
   claim identical(@ledger, old @ledger)
+
+  if @ledger.refused.size >= @max_refusals {
+    @ending = :too_many_refusals
+    return
+  }
 
   match @picker.pick(@ledger) {
     :car(car) => {
@@ -34,10 +49,16 @@ pub fn Call.advance(edit self) -> Bool {
       @proposal = car
     }
     :set_aside => {}
-    :finished => return false
+    :finished => @ending = :finished
   }
+}
 
-  true
+// The proposal is neither accepted nor refused.
+pub fn Call.stop(edit self) {
+  claim identical(@ledger, old @ledger)
+
+  @proposal = none
+  @ending = :stopped
 }
 
 pub fn Call.accept(edit self) {

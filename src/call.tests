@@ -4,7 +4,8 @@ import ./helpers { World, has_both, pigeonhole_plan, plan_of, random_world }
 // Runs the call until it has a proposal, or returns none if it finishes first.
 fn Call.next_car(edit self) -> List<Int>? {
   while @proposal is none {
-    if not @advance() { return none }
+    if @ending is not none { return none }
+    @advance()
   }
 
   @proposal.map(car => car.map(option => Int(option)))
@@ -141,4 +142,10 @@ test "unexplained refusals are worked around" {
   expect needless_gaps(dead: [1, 22, 29], hidden: []) == []
   expect needless_gaps(dead: [], hidden: [(0, 5), (2, 30), (9, 16), (23, 31), (33, 41)]) == []
   expect needless_gaps(dead: [15], hidden: [(3, 26), (6, 37)]) == []
+}
+
+test "a call ends once it has had too many refusals" {
+  call = run(Call { ..Call(plan_of([3, 3, 3])), max_refusals: 5 }, _ => false)
+  expect call.ending == :too_many_refusals and call.ledger.refused.size == 5
+  expect call.gaps().size == 27 and call.gaps().all(gap => gap.reason == :untried)
 }

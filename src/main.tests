@@ -52,7 +52,7 @@ test "a whole call, with one refusal" with scenarios {
       `{"type":"test","car":{"engine":"ev","region":"US"}}`,
       `{"type":"test","car":{"engine":"v8","region":"US"}}`,
       `{"type":"gap","pair":{"engine":"ev","region":"EU"},"reason":"unavailable"}`,
-      `{"type":"done","tests":2,"refused":1,"covered":2,"gaps":1,"total":3}`,
+      `{"type":"done","ending":"finished","tests":2,"refused":1,"covered":2,"gaps":1,"total":3}`,
       "(closed)",
     ]
   })
@@ -100,6 +100,20 @@ test "the caller chooses when to give up on a pair" with scenarios {
     _ = send("a", small_start().replace(`"update"`, `"attempts":1,"update"`))
     lines = send("a", "{refuse(1)}\n{accept(2)}\n{accept(3)}")
     expect lines.has(`{"type":"gap","pair":{"engine":"ev","region":"US"},"reason":"given_up"}`)
+  })
+}
+
+test "a caller who stops early gets the report so far" with scenarios {
+  with_server(() => {
+    _ = send("a", small_start())
+    _ = send("a", accept(1))
+    expect send("a", `{"type":"stop"}`) == [
+      `{"type":"test","car":{"engine":"ev","region":"US"}}`,
+      `{"type":"gap","pair":{"engine":"ev","region":"EU"},"reason":"untried"}`,
+      `{"type":"gap","pair":{"engine":"v8","region":"US"},"reason":"untried"}`,
+      `{"type":"done","ending":"stopped","tests":1,"refused":0,"covered":1,"gaps":2,"total":3}`,
+      "(closed)",
+    ]
   })
 }
 

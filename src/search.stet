@@ -97,6 +97,7 @@ type Search {
 }
 
 // `candidates` has the options that can go with all those that are chosen.
+// allow(may-not-terminate): each level takes one category from `remaining`, which has at most 62.
 fn Search.complete(edit self, candidates: BitSet, rank: fn([Option], Option) -> F64) -> Outcome {
   at = @tightest_choice(candidates) else {
     car = @chosen.sorted()

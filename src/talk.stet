@@ -2,7 +2,7 @@
 import net
 import tasks
 import server/listener { Connection }
-import ./call { Call, Gap }
+import ./call { Call, Ending, Gap }
 import ./ledger { Ledger }
 import ./plan { Invalid, Plan }
 import ./updates
@@ -34,15 +34,17 @@ fn run_call(edit connection: Connection) {
   send(edit connection, :started(wire.Started { update: start.update, total: call.ledger.total() }))
   connection.flush()
   connection.idle_timeout = answer_timeout
-  pick_cars(edit connection, edit call)
+  ending = pick_cars(edit connection, edit call)
 
   // This comes before the report, so a caller who has read that can call again at once.
   hold.end()
-  send_report(edit connection, call)
+  send_report(edit connection, call, ending)
 }
 
-fn pick_cars(edit connection: Connection, edit call: Call) {
-  while call.advance() {
+fn pick_cars(edit connection: Connection, edit call: Call) -> Ending {
+  loop {
+    if call.ending is some(ending) { return ending }
+    call.advance()
     if call.proposal is some(car) {
       question = wire.Question {
         id: call.ledger.accepted.size + call.ledger.refused.size + 1,
@@ -76,11 +78,12 @@ fn apply_answer(edit call: Call, id: Int, answer: wire.FromCaller) {
     :refuse(refusal) if refusal.id == id => {
       call.refuse(call.ledger.plan.find_options(refusal.lacking))
     }
+    :stop => call.stop()
     :accept(_) | :refuse(_) | :start(_) => fail Invalid { message: "question {id} needs an answer" }
   }
 }
 
-fn send_report(edit connection: Connection, call: Call) {
+fn send_report(edit connection: Connection, call: Call, ending: Ending) {
   plan = call.ledger.plan
   for car in call.ledger.accepted {
     send(edit connection, :test(wire.Test { car: plan.name_options(car) }))
@@ -92,11 +95,12 @@ fn send_report(edit connection: Connection, call: Call) {
     let_others_run()
   }
 
-  send(edit connection, :done(summarize(call.ledger)))
+  send(edit connection, :done(summarize(call.ledger, ending)))
 }
 
-fn summarize(ledger: Ledger) -> wire.Summary {
+fn summarize(ledger: Ledger, ending: Ending) -> wire.Summary {
   wire.Summary {
+    ending,
     tests: ledger.accepted.size,
     refused: ledger.refused.size,
     covered: ledger.covered.size,

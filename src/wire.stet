@@ -1,11 +1,12 @@
 // The protocol's messages. Each is one line of JSON, whose "type" says which message it is.
 import json { Json }
+import ./call { Ending }
 import ./picker { Attempts, Reason, default_attempts }
 import ./plan { Invalid, Name, Named }
 
 pub const max_line_size = 1 << 20
 
-pub type FromCaller = start(Start) | accept(Acceptance) | refuse(Refusal)
+pub type FromCaller = start(Start) | accept(Acceptance) | refuse(Refusal) | stop
 pub FromCaller is Json { tag = :member("type") }
 
 pub data Start {
@@ -32,7 +33,7 @@ pub data Started { update: Text, total: Int }
 pub data Question { id: Int, car: Named, covered: Int }
 pub data Test { car: Named }
 pub data Gap { pair: Named, reason: Reason }
-pub data Summary { tests: Int, refused: Int, covered: Int, gaps: Int, total: Int }
+pub data Summary { ending: Ending, tests: Int, refused: Int, covered: Int, gaps: Int, total: Int }
 pub data Problem { code: Code, message: Text }
 pub type Code = invalid | busy | too_long | timed_out | full | shutting_down
 
