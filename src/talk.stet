@@ -54,6 +54,10 @@ fn pick_cars(edit connection: Connection, edit call: Call) -> Ending {
 
       send(edit connection, :ask(question))
       take_answer(edit connection, edit call, question.id)
+    } else if call.ending is none and listener.is_draining() {
+      // A hard plan can go a long while without a read, which is what usually notices a shutdown.
+      connection.mark_idle()
+      fail listener.EndReason.draining
     }
 
     let_others_run()

@@ -30,9 +30,11 @@ pub fn with_server<E>(scenario: fn(net.Port) fails E) {
 
   // A shutdown doesn't wait for a long search to finish.
   socket = net.connect("127.0.0.1", port)
-  socket.add(start_line("cut-short", List.filled(23, 22), pigeonholes(23, 22)).bytes)
-  check(socket.next() is not none, "the last call didn't start")
+  var connection = listener.wrap_outgoing(socket.id(), 60s)
+  connection.send(start_line("cut-short", List.filled(23, 22), pigeonholes(23, 22)))
+  check(connection.read_line(1000).contains("started"), "the last call didn't start")
   check(exec.stop(server, :term, 10s) is :exited(0), "the server didn't stop cleanly")
+  check(connection.read_line(1000).contains("shutting_down"), "the caller wasn't told why")
 }
 
 pub fn check(is_right: Bool, problem: Str) {
