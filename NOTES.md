@@ -18,3 +18,14 @@
 5. Every pair that I didn't forbid ends up either in a listed test or in a listed gap, and the
    gap's reason is true.
 6. Another engineer's call never changes mine.
+
+## Other rules
+- The same plan and the same answers get the same cars.
+- The test list has every accepted car, in the order of acceptance. Gaps follow the plan's order.
+- Names are compared byte for byte, and two categories may use the same name for an option.
+- An unknown field, or a category or option that's listed twice, is an error. A pairing that's
+  forbidden twice counts once.
+- A refusal with `lacking` doesn't use up an attempt, and doesn't undo an earlier acceptance.
+- A pair that was given up or left undecided still counts as covered if a later car has it.
+- A call that's cut off can't be resumed, and gets no report. Its update is free again once the
+  server notices, which can take until its next question, or 15 minutes if the caller just vanished.
