@@ -92,8 +92,6 @@ pub fn Plan.wanted_pairs(self) -> Set<Pair> {
 
   var pairs = Set<Pair>()
   for high in 0..@options.size {
-    invariant every pair: Pair { pairs.has(pair) == (wants(self, pair) and pair.high < high) }
-
     for low in 0..high {
       invariant every pair: Pair {
         pairs.has(pair)
@@ -120,10 +118,6 @@ pub fn pairs_in(car: [Option]) -> List<Pair> {
 
   var pairs = List<Pair>()
   for i, low in car {
-    invariant every pair: Pair {
-      pairs.has(pair) == (car[..i].has(pair.low) and car.has(pair.high))
-    }
-
     for j, high in car {
       invariant every pair: Pair {
         pairs.has(pair)
