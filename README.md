@@ -39,9 +39,9 @@ those that are in a car that you've accepted. At the end, `covered + gaps = tota
 | A gap's `reason` | Meaning |
 |-|-|
 | `impossible` | Every car with this pair has a forbidden pairing. |
-| `unavailable` | Your refusals leave no permitted car with this pair. |
+| `unavailable` | There are permitted cars with this pair, but your refusals leave none of them. |
 | `given_up` | You refused `attempts` cars that were aimed at it. Another might be available. |
-| `undecided` | The pairings are so tangled that the search neither found a car nor ruled one out. |
+| `undecided` | The pairings are so tangled that the search couldn't tell whether a car is left, or else whether it's the plan or your refusals that leave none. |
 | `untried` | The call ended first: its `ending` is `stopped` or `too_many_refusals`. |
 
 An error is `{"type":"error","code":…,"message":…}`. After an `invalid` answer, the question still

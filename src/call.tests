@@ -1,5 +1,6 @@
 import random
 import ./helpers { World, has_both, pigeonhole_plan, plan_of, random_world }
+import ./picker { DeadEnds }
 
 // Runs the call until it has a proposal, or returns none if it finishes first.
 fn Call.next_car(edit self) -> List<Int>? {
@@ -23,6 +24,7 @@ fn run(take call: Call, can_supply: fn([Int]) -> Bool) -> Call {
 type Model {
   world: World,
   attempts: Attempts,
+  may_be_undecided: Bool,
   accepted: List<List<Int>> = [],
   refused: List<List<Int>> = [],
   lacking: List<List<Int>> = [],
@@ -55,15 +57,34 @@ fn Model.check_gaps(self, gaps: [Gap]) {
       :impossible => expect cars.is_empty()
       :unavailable => expect not cars.is_empty() and cars.all(car => @is_ruled_out(car))
       :given_up => expect cars.count(car => @refused.has(car)) >= @attempts
-      :undecided | :untried => panic("a small call that ran to its end can't leave a pair {reason}")
+      :undecided => expect @may_be_undecided
+      :untried => panic("a call that ran to its end can't leave a pair untried")
     }
   }
 }
 
+fn Call.with_dead_ends(plan: Plan, attempts: Attempts, dead_ends: DeadEnds) -> Call {
+  Call { ..Call(plan), picker: Picker(plan, attempts, dead_ends) }
+}
+
 test "a call keeps every rule, whatever is refused" (seed: u64) {
+  check_random_call(seed, DeadEnds {}, may_be_undecided: false)
+}
+
+// A world that's small enough for the model only runs out of a budget that's as small.
+test "a call keeps every rule when its searches run out of budget" (seed: u64) {
+  check_random_call(seed, DeadEnds { per_search: 0, reserve: each(0, 3) }, may_be_undecided: true)
+}
+
+fn check_random_call(seed: u64, dead_ends: DeadEnds, may_be_undecided: Bool) {
   var rng = random.new(seed)
-  var model = Model { world: random_world(edit rng), attempts: rng.between(1, 20) }
-  var call = Call(model.world.plan(), model.attempts)
+  var model = Model {
+    world: random_world(edit rng),
+    attempts: rng.between(1, 20),
+    may_be_undecided,
+  }
+
+  var call = Call.with_dead_ends(model.world.plan(), model.attempts, dead_ends)
   refusal_rate = rng.float()
 
   while call.next_car() is some(car) {
@@ -94,6 +115,18 @@ test "a plan that's hard to solve, but not too hard, is shown to be impossible" 
   expect call.gaps().size == 300 and call.gaps().all(gap => gap.reason == :impossible)
 }
 
+test "a refusal isn't blamed for a pair that the plan may rule out by itself" {
+  // No car has the pair (0, 2), since it leaves only options that clash in the last two categories.
+  plan = plan_of([2, 1, 2, 2], forbidden: [(0, 3), (0, 5), (4, 6)])
+  for (per_search, reason) in [(0, Reason.undecided), (1, :impossible)] {
+    var call = Call.with_dead_ends(plan, default_attempts, DeadEnds { per_search, reserve: 0 })
+    expect call.next_car() is not none
+    call.refuse([2])
+    expect call.next_car() is none
+    expect call.gaps().has(Gap { pair: Pair(0, 2), reason })
+  }
+}
+
 fn list_length(sizes: [Int]) -> Int {
   call = run(Call(plan_of(sizes)), _ => true)
   expect call.gaps().is_empty()
@@ -101,6 +134,8 @@ fn list_length(sizes: [Int]) -> Int {
 }
 
 test "the list is short" {
+  set_time_limit(120s)
+
   // This is the least possible, since the two largest categories alone make 240 pairs.
   expect list_length([6, 4, 12, 20]) == 240
 

@@ -9,20 +9,19 @@ import ./search { Outcome, Shortage, Space }
 // Why a pair wasn't covered.
 pub type Reason =
   | impossible   // Every car that has it also has a forbidden pairing.
-  | unavailable  // The caller can't supply any permitted car that has it.
+  | unavailable  // Some permitted cars have it, but the caller can't supply any of them.
   | given_up     // As many cars were aimed at it, and refused, as the caller allowed.
-  | undecided    // The search neither found a car nor showed that there's none.
+  | undecided    // A search ran out of budget before it could tell if a car is left, or why not.
   | untried      // The call ended while it was still open.
 
 // How many cars that are aimed at one pair may be refused without a reason.
 pub type Attempts = Int where it >= 1
 pub const default_attempts = 10
 
-// Each search may meet `min_dead_ends`. A harder one draws on a reserve for the whole call, so that
-// a plan in which every pair is hard still finishes.
-const min_dead_ends = 100
-const max_dead_ends = 50_000
-const dead_ends_per_call = 5_000_000
+// How many dead ends the searches may meet. Each gets `per_search`. A harder one draws on a reserve
+// for the whole call, so that a plan in which every pair is hard still finishes.
+pub data DeadEnds { per_search: Int = 100, reserve: Int = 5_000_000 }
+const max_dead_ends = 50_000  // in one search
 
 // Each proposal is the best of several cars. A small plan can afford to compare more of them.
 fn candidates_for(plan: Plan) -> Int {
@@ -40,17 +39,22 @@ pub type Picker {
   target: Pair? = none,  // what the latest car was aimed at
   failed_attempts: Map<Pair, Int> = Map(),
   gaps: Map<Pair, Reason> = Map(),
-  dead_end_reserve: Int = dead_ends_per_call,
+  dead_ends: DeadEnds,
   rng: random.Rng = random.new(1),  // The seed is fixed, so that the same call gets the same cars.
 }
 
-pub fn Picker.new(plan: Plan, attempts: Attempts = default_attempts) -> Picker {
+pub fn Picker.new(
+  plan: Plan,
+  attempts: Attempts = default_attempts,
+  dead_ends: DeadEnds = DeadEnds {},
+) -> Picker {
   space = Space(plan)
   Picker {
     prospects: Prospects(space.partners, plan.categories.size),
     permitted: space,
     available: space,
     attempts,
+    dead_ends,
     candidates: candidates_for(plan),
   }
 }
@@ -87,15 +91,15 @@ pub fn Picker.reason(self, pair: Pair) -> Reason { @gaps.get(pair) else :untried
 
 // Takes one search's budget from the reserve. The caller puts back what it doesn't use.
 fn Picker.draw_budget(edit self) -> Int {
-  budget = min(min_dead_ends + @dead_end_reserve, max_dead_ends)
-  @dead_end_reserve -= budget - min_dead_ends
+  budget = min(@dead_ends.per_search + @dead_ends.reserve, max_dead_ends)
+  @dead_ends.reserve -= budget - @dead_ends.per_search
   budget
 }
 
 fn Picker.find_car(edit self, target: Pair, refused: Set<Car>) -> Outcome {
   var budget = @draw_budget()
   outcome = @search(target, refused, edit budget)
-  @dead_end_reserve += budget
+  @dead_ends.reserve += budget
   outcome
 }
 
@@ -110,7 +114,7 @@ fn Picker.search(edit self, target: Pair, refused: Set<Car>, edit budget: Int) -
 fn Picker.best_car(edit self, take first: Car, target: Pair, refused: Set<Car>) -> Car {
   var cars: List<Car> = [first]
   for _ in 1..@candidates {
-    var budget = min_dead_ends
+    var budget = @dead_ends.per_search
     if @search(target, refused, edit budget) is :found(car) { cars.push(car) }
   }
 
@@ -144,8 +148,12 @@ fn Picker.explain_no_car(edit self, target: Pair, ledger: Ledger) -> Reason {
 
   var budget = @draw_budget()
   outcome = @permitted.find_car(target, Set(), edit budget, (_, _) => 0.0)
-  @dead_end_reserve += budget
-  if outcome is :no_car { :impossible } else { :unavailable }
+  @dead_ends.reserve += budget
+  match outcome {
+    :no_car => :impossible
+    :found(_) => :unavailable
+    :undecided => :undecided
+  }
 }
 
 fn Picker.set_aside(edit self, pair: Pair, reason: Reason) {
