@@ -29,55 +29,206 @@ pub type Plan {
 }
   claim @options.size <= max_options
 
+  // The two lists agree on which options each category has.
+  claim every number, info in @options {
+    info.category < @categories.size
+      and any option in @categories[info.category].options { option == number }
+  }
+
+  claim every at, category in @categories {
+    every option in category.options { option < @options.size and @options[option].category == at }
+  }
+
+  // No two options go by the same names.
+  claim @categories.all_distinct(category => category.name)
+  claim @options.all_distinct(info => (info.category, info.name))
+
 // Something that the caller sent makes no sense. The message is for that caller.
 pub data Invalid { message: Text }
 
-pub fn Plan.new(options: Map<Name, List<Name>>, forbidden: [Named]) -> Plan {
-  if not 2 <= options.size <= max_categories {
+// The options as they're submitted, under their categories' names.
+pub type Catalog = Map<Name, List<Name>>
+
+pub spec fn offers(catalog: Catalog, category: Name, name: Name) -> Bool {
+  catalog.get(category) is some(names) and names.has(name)
+}
+
+pub spec fn is_called(plan: Plan, option: Option, category: Name, name: Name) -> Bool {
+  option < plan.options.size
+    and plan.categories[plan.options[option].category].name == category
+    and plan.options[option].name == name
+}
+
+// `named` has the names of these options, and no others.
+pub spec fn are_called(plan: Plan, options: [Option], named: Named) -> Bool {
+  (every option in options {
+    any category, name in named { is_called(plan, option, category, name) }
+  })
+    and (every category, name in named {
+      any option in options { is_called(plan, option, category, name) }
+    })
+}
+
+// The plan has exactly the catalog's categories and options.
+pub spec fn has_catalog(plan: Plan, catalog: Catalog) -> Bool {
+  plan.categories.size == catalog.size
+    and every at, entry in catalog.entry_list() { has_category(plan, at, entry.key, entry.value) }
+}
+
+spec fn has_category(plan: Plan, at: Int, category: Name, names: [Name]) -> Bool {
+  0 <= at < plan.categories.size
+    and plan.categories[at].name == category
+    and plan.categories[at].options.size == names.size
+    and every i, option in plan.categories[at].options { plan.options[option].name == names[i] }
+}
+
+// The plan forbids exactly these pairings.
+pub spec fn has_pairings(plan: Plan, forbidden: [Named]) -> Bool {
+  (every pairing in forbidden {
+    any pair in plan.forbidden { are_called(plan, [pair.low, pair.high], pairing) }
+  })
+    and (every pair in plan.forbidden {
+      any pairing in forbidden { are_called(plan, [pair.low, pair.high], pairing) }
+    })
+}
+
+// What README.md asks of a catalog, and of a forbidden pairing.
+pub spec fn is_sensible(catalog: Catalog) -> Bool {
+  2 <= catalog.size <= 64
+    and catalog.entry_list().sum(entry => entry.value.size) <= 512
+    and every _, names in catalog { names.size > 0 and names.all_distinct(name => name) }
+}
+
+pub spec fn is_pairing(catalog: Catalog, pairing: Named) -> Bool {
+  pairing.size == 2 and every category, name in pairing { offers(catalog, category, name) }
+}
+
+pub fn Plan.new(catalog: Catalog, forbidden: [Named]) -> Plan {
+  // A submission is accepted just when it makes sense, and nothing in it is lost or added.
+  claim succeeds
+    == (is_sensible(catalog) and every pairing in forbidden { is_pairing(catalog, pairing) })
+  claim if succeeds {
+    has_catalog(result, catalog) and has_pairings(result, forbidden)
+  }
+
+  free = Plan.of_catalog(catalog)
+  proof calls_what_is_offered(free, catalog)
+  pairs = forbidden.map(pairing => free.find_pair(pairing))
+  prove every at, pair in pairs { are_called(free, [pair.low, pair.high], forbidden[at]) }
+  plan = Plan { ..free, forbidden: Set.of(pairs) }
+  prove every at, pair in pairs { are_called(plan, [pair.low, pair.high], forbidden[at]) }
+  prove every at in 0..forbidden.size { plan.forbidden.has(pairs[at]) }
+  plan
+}
+
+fn Plan.of_catalog(catalog: Catalog) -> Plan {
+  claim succeeds == is_sensible(catalog)
+  claim if succeeds { has_catalog(result, catalog) and result.forbidden.is_empty() }
+
+  if not 2 <= catalog.size <= max_categories {
     fail Invalid { message: "there must be 2 to {max_categories} categories" }
   }
 
   var plan = Plan {}
-  for category, names in options { plan.add_category(category, names) }
-  for pairing in forbidden { plan.forbid(pairing) }
+  for at, entry in catalog.entry_list() {
+    invariant plan.categories.size == at and plan.forbidden.is_empty()
+    invariant plan.options.size == catalog.entry_list()[..at].sum(each => each.value.size)
+    invariant every i, each in catalog.entry_list()[..at] {
+      has_category(plan, i, each.key, each.value)
+    }
+
+    invariant every each in catalog.entry_list()[..at] {
+      each.value.size > 0 and each.value.all_distinct(name => name)
+    }
+
+    plan.add_category(entry.key, entry.value)
+  }
+
   plan
 }
 
 fn Plan.add_category(edit self, category: Name, names: [Name]) {
+  proved require every other in @categories { other.name != category }
+  claim succeeds
+    == (names.size > 0
+      and names.all_distinct(name => name)
+      and old @options.size + names.size <= max_options)
+  claim if succeeds {
+    @categories.size == old @categories.size + 1
+      and has_category(self, old @categories.size, category, names)
+  }
+
+  claim if succeeds { @options.size == old @options.size + names.size }
+  claim (old @categories).is_prefix_of(@categories) and (old @options).is_prefix_of(@options)
+  claim identical(@forbidden, old @forbidden)
+
   if names.is_empty() { fail Invalid { message: "{category} has no options" } }
 
   var numbers = List<Option>()
   for at, name in names {
+    invariant numbers.size == at and every i, number in numbers { number == @options.size + i }
+    invariant names[..at].all_distinct(each => each)
+
     if names[..at].has(name) { fail Invalid { message: "{category} lists {name} twice" } }
-    number = Option.of(@options.size)
+    number = Option.of(@options.size + at)
       else fail Invalid { message: "there are more than {max_options} options in all" }
     numbers.push(number)
-    @options.push(OptionInfo { name, category: @categories.size })
   }
 
+  position = @categories.size
+  @options.append(names.map(name => OptionInfo { name, category: position }))
   @categories.push(Category { name: category, options: numbers })
 }
 
-fn Plan.forbid(edit self, pairing: Named) {
+fn Plan.find_pair(self, pairing: Named) -> Pair {
+  claim succeeds == (pairing.size == 2 and knows(self, pairing))
+  claim if succeeds { are_called(self, [result.low, result.high], pairing) }
+
   found = @find_options(pairing)
   [a, b] = found else fail Invalid { message: "a forbidden pairing must name two options" }
-  @forbidden.add(Pair(a, b))
+  Pair(a, b)
+}
+
+pub spec fn knows(plan: Plan, named: Named) -> Bool {
+  every category, name in named {
+    any option: Option { is_called(plan, option, category, name) }
+  }
 }
 
 pub fn Plan.find_options(self, named: Named) -> List<Option> {
-  named.map((category_name, name) => {
-    category = @categories.first_where(each => each.name == category_name)
-      else fail Invalid { message: "there is no category {category_name}" }
-    category.options.first_where(option => @options[option].name == name)
-      else fail Invalid { message: "{category_name} has no option {name}" }
-  })
+  claim succeeds == knows(self, named)
+  claim if succeeds {
+    result.size == named.size and are_called(self, result, named)
+  }
+
+  named.map((category, name) => @find_option(category, name))
+}
+
+fn Plan.find_option(self, category_name: Name, name: Name) -> Option {
+  claim succeeds == any option: Option { is_called(self, option, category_name, name) }
+  claim if succeeds { is_called(self, result, category_name, name) }
+
+  category = @categories.first_where(each => each.name == category_name)
+    else fail Invalid { message: "there is no category {category_name}" }
+  category.options.first_where(option => @options[option].name == name)
+    else fail Invalid { message: "{category_name} has no option {name}" }
 }
 
 pub fn Plan.name_options(self, options: [Option]) -> Named {
+  claim if are_apart(self, options) {
+    result.size == options.size and are_called(self, options, result)
+  }
+
   Map.of(options, option => {
     info = @options[option]
     (@categories[info.category].name, info.name)
   })
+}
+
+// Each of the options is in a category of its own.
+pub spec fn are_apart(plan: Plan, options: [Option]) -> Bool {
+  (every option in options { option < plan.options.size })
+    and options.all_distinct(option => plan.options[option].category)
 }
 
 // A pair has to be tested if its options are in different categories, and it isn't forbidden.
@@ -149,4 +300,43 @@ pub fn Plan.permits(self, car: [Option]) -> Bool {
   }
 
   not pairs_in(car).any(pair => @forbidden.has(pair))
+}
+
+// Rule 1 in the caller's own terms, with no numbers: the car has one of the catalog's options from
+// each category, and lacks at least one half of each forbidden pairing.
+pub spec fn obeys(car: Named, catalog: Catalog, forbidden: [Named]) -> Bool {
+  (every category, _ in catalog { car.has(category) })
+    and (every category, name in car { offers(catalog, category, name) })
+    and (every pairing in forbidden {
+      any category, name in pairing { car.get(category) != name }
+    })
+}
+
+pub proof fn permitted_cars_obey(
+  plan: Plan,
+  catalog: Catalog,
+  forbidden: [Named],
+  car: Car,
+  named: Named,
+) {
+  require has_catalog(plan, catalog), has_pairings(plan, forbidden)
+  require is_permitted(plan, car), are_called(plan, car, named)
+  claim obeys(named, catalog, forbidden)
+
+  calls_what_is_offered(plan, catalog)
+  prove every category, _ in catalog { named.has(category) }
+  prove every category, name in named { offers(catalog, category, name) }
+  prove every pairing in forbidden {
+    any category, name in pairing { named.get(category) != name }
+  }
+}
+
+proof fn calls_what_is_offered(plan: Plan, catalog: Catalog) {
+  require has_catalog(plan, catalog)
+  claim every category: Name {
+    every name: Name {
+      offers(catalog, category, name)
+        == any option: Option { is_called(plan, option, category, name) }
+    }
+  }
 }

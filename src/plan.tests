@@ -23,6 +23,11 @@ test "two categories may use the same name for an option" {
   expect plan.forbidden.keys() == [Pair(0, 3)]
 }
 
+test "a forbidden pairing can't name three options" {
+  expect objection(`{"a":["x"],"b":["x"],"c":["x"]}`, `[{"a":"x","b":"x","c":"x"}]`)
+    == "a forbidden pairing must name two options"
+}
+
 test "a plan that makes no sense is rejected" {
   expect objection(`{"engine":["ev"]}`) == "there must be 2 to 64 categories"
   expect objection(`{"engine":["ev"],"radio":[]}`) == "radio has no options"

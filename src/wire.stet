@@ -2,7 +2,7 @@
 import json { Json }
 import ./call { Ending }
 import ./picker { Attempts, Reason, default_attempts }
-import ./plan { Invalid, Name, Named }
+import ./plan { Catalog, Invalid, Name, Named }
 
 pub const max_line_size = 1 << 20
 
@@ -11,7 +11,7 @@ pub FromCaller is Json { tag = :member("type") }
 
 pub data Start {
   update: Name,
-  options: Map<Name, List<Name>>,
+  options: Catalog,
   forbidden: List<Named> = [],
   attempts: Attempts = default_attempts,
 }
