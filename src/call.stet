@@ -1,9 +1,8 @@
 // One call, without its connection. The picker suggests cars, but a car only becomes the proposal
 // if the ledger allows it.
-import ./ledger { Ledger, is_worth_asking }
+import ./ledger { Ledger, is_ruled_out, is_worth_asking }
 import ./picker { Attempts, Picker, Reason, default_attempts }
-import ./plan { Car, Invalid, Option, Pair, Plan }
-import ./search { Shortage }
+import ./plan { Car, Invalid, Option, Pair, Plan, Shortage, needs }
 
 // Every refused car has to be remembered, so this bounds a call's memory.
 const default_max_refusals = 100_000
@@ -20,15 +19,18 @@ pub type Call {
   picker: Picker,
   max_refusals: Int = default_max_refusals,
 }
-  // A proposal has no forbidden pairing, covers a new pair, and has never been refused.
+  // A proposal has no forbidden pairing, covers a new pair, has never been refused, and has nothing
+  // that the caller has said that it lacks.
   claim if @proposal is some(car) { is_worth_asking(@ledger, car) }
 
-  // A refusal is never forgotten, and the plan never changes.
+  // A refusal or a shortage is never forgotten, and the plan never changes.
+  claim every method { @ledger.shortages.has_all(old @ledger.shortages) }
   claim every method { @ledger.refused.has_all(old @ledger.refused) }
   claim every method { identical(@ledger.plan, old @ledger.plan) }
 
 pub fn Call.new(take plan: Plan, attempts: Attempts = default_attempts) -> Call {
   claim identical(result.ledger.plan, plan) and result.ledger.accepted.is_empty()
+  claim result.ledger.refused.is_empty() and result.ledger.shortages.is_empty()
 
   Call { picker: Picker(plan, attempts), ledger: Ledger(plan) }
 }
@@ -63,6 +65,8 @@ pub fn Call.stop(edit self) {
 
 pub fn Call.accept(edit self) {
   claim old @proposal is some(car) and @ledger.accepted == old @ledger.accepted + [car]
+  claim identical(@ledger.refused, old @ledger.refused)
+  claim identical(@ledger.shortages, old @ledger.shortages)
 
   car = @proposal.take() else panic("there is no proposal to accept")
   @ledger.accept(car)
@@ -71,21 +75,46 @@ pub fn Call.accept(edit self) {
 
 // `lacking` may name an option or a pair in the proposal that the caller can't supply in any car.
 pub fn Call.refuse(edit self, lacking: [Option] = []) {
+  claim old @proposal is some(car)
+    and succeeds == (lacking.size <= 2 and every option in lacking { car.has(option) })
+
+  // This rules out the proposal and every car that has all of `lacking`, and no other car.
   claim if succeeds { old @proposal is some(car) and @ledger.refused.has(car) }
+  claim if succeeds {
+    every other: Car {
+      is_ruled_out(@ledger, other)
+        == (is_ruled_out(old @ledger, other)
+          or old @proposal == other
+          or has_all_of(other, lacking))
+    }
+  }
+
   claim if fails { identical(self, old self) }
   claim @ledger.accepted == old @ledger.accepted
 
   car = @proposal else panic("there is no proposal to refuse")
-  match shortage_in(car, lacking) {
-    some(shortage) => @picker.note_shortage(shortage)
+  shortage = shortage_in(car, lacking)
+  match shortage {
+    some(lacked) => @picker.note_shortage(lacked)
     none => @picker.note_unexplained_refusal(car)
   }
 
-  @ledger.refuse(car)
+  @ledger.refuse(car, shortage)
   @proposal = none
 }
 
+// A refusal that names nothing says nothing of other cars.
+pub spec fn has_all_of(car: [Option], lacking: [Option]) -> Bool {
+  lacking.size > 0 and every option in lacking { car.has(option) }
+}
+
 fn shortage_in(car: Car, lacking: [Option]) -> Shortage? {
+  claim if succeeds {
+    every other: Car {
+      has_all_of(other, lacking) == (result is some(shortage) and needs(other, shortage))
+    }
+  }
+
   if not lacking.all(option => car.has(option)) {
     fail Invalid { message: "lacking may only name options of the proposed car" }
   }

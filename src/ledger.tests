@@ -26,3 +26,12 @@ test "a car can't be proposed if it's forbidden, was refused or adds nothing" {
   ledger.accept([1, 2, 5])
   expect not ledger.may_propose([0, 2, 5])
 }
+
+test "a car can't be proposed if it has an option or a pair that the caller lacks" {
+  var ledger = Ledger(plan_of([2, 2, 2]))
+  ledger.refuse([0, 2, 4], :option(4))
+  expect not ledger.may_propose([1, 3, 4]) and ledger.may_propose([0, 2, 5])
+
+  ledger.refuse([0, 2, 5], :pair(Pair(0, 5)))
+  expect not ledger.may_propose([0, 3, 5]) and ledger.may_propose([1, 2, 5])
+}

@@ -2,9 +2,9 @@
 // as to cover many others.
 import random
 import ./ledger { Ledger }
-import ./plan { Car, Option, Pair, Plan }
+import ./plan { Car, Option, Pair, Plan, Shortage }
 import ./prospects { Prospects, Worth, chance_of_supply }
-import ./search { Outcome, Shortage, Space }
+import ./search { Outcome, Space }
 
 // Why a pair wasn't covered.
 pub type Reason =

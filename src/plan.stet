@@ -264,6 +264,16 @@ pub type Car = List<Option>
 
 pub spec fn contains(car: [Option], pair: Pair) -> Bool { car.has(pair.low) and car.has(pair.high) }
 
+// Something that the caller can't supply in any car.
+pub type Shortage = option(Option) | pair(Pair)
+
+pub spec fn needs(car: [Option], shortage: Shortage) -> Bool {
+  match shortage {
+    :option(option) => car.has(option)
+    :pair(pair) => contains(car, pair)
+  }
+}
+
 pub fn pairs_in(car: [Option]) -> List<Pair> {
   claim every pair: Pair { result.has(pair) == contains(car, pair) }
 

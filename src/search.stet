@@ -1,7 +1,7 @@
 // Finds a whole car around a pair of options, or shows that there is none, by backtracking. That
 // problem is NP-complete, so each search has a budget of dead ends.
 import bitset { BitSet }
-import ./plan { Car, Option, Pair, Plan }
+import ./plan { Car, Option, Pair, Plan, Shortage }
 
 // Which options can go in a car together.
 pub type Space {
@@ -25,9 +25,6 @@ pub fn Space.new(plan: Plan) -> Space {
 
   Space { spans, partners }
 }
-
-// Something that the caller can't supply in any car.
-pub type Shortage = option(Option) | pair(Pair)
 
 pub fn Space.rule_out(edit self, shortage: Shortage) {
   match shortage {
