@@ -23,6 +23,14 @@ pub type Call {
   // that the caller has said that it lacks.
   claim if @proposal is some(car) { is_worth_asking(@ledger, car) }
 
+  claim @proposal is none or @ending is none
+
+  // No missing pair is lost sight of, and a call only finishes once each has a reason.
+  claim every pair in @ledger.missing { @picker.tracks(pair) }
+  claim if @ending == :finished {
+    every pair in @ledger.missing { @picker.reason(pair) != :untried }
+  }
+
   // A refusal or a shortage is never forgotten, and the plan never changes.
   claim every method { @ledger.shortages.has_all(old @ledger.shortages) }
   claim every method { @ledger.refused.has_all(old @ledger.refused) }
@@ -133,6 +141,10 @@ pub fn Call.gaps(self) -> List<Gap> {
   claim result.size == @ledger.missing.size
   claim every pair: Pair {
     result.any(gap => gap.pair == pair) == @ledger.missing.has(pair)
+  }
+
+  claim if @ending == :finished {
+    every gap in result { gap.reason != :untried }
   }
 
   pairs = @ledger.missing.keys().sorted_by(pair => (pair.low, pair.high))

@@ -2,7 +2,7 @@
 // as to cover many others.
 import random
 import ./ledger { Ledger }
-import ./plan { Car, Option, Pair, Plan, Shortage }
+import ./plan { Car, Option, Pair, Plan, Shortage, contains, wants }
 import ./prospects { Prospects, Worth, chance_of_supply }
 import ./search { Outcome, Space }
 
@@ -42,12 +42,26 @@ pub type Picker {
   dead_ends: DeadEnds,
   rng: random.Rng = random.new(1),  // The seed is fixed, so that the same call gets the same cars.
 }
+  claim every _, reason in @gaps { reason != :untried }
+
+// The picker will either aim at the pair, or can say why it won't.
+pub spec fn Picker.tracks(self, pair: Pair) -> Bool { @prospects.is_open(pair) or @gaps.has(pair) }
+
+pub spec fn Picker.tracks_all_of(self, earlier: Picker) -> Bool {
+  every pair: Pair {
+    if earlier.tracks(pair) { @tracks(pair) }
+  }
+}
 
 pub fn Picker.new(
   plan: Plan,
   attempts: Attempts = default_attempts,
   dead_ends: DeadEnds = DeadEnds {},
 ) -> Picker {
+  claim every pair: Pair {
+    if wants(plan, pair) { result.tracks(pair) }
+  }
+
   space = Space(plan)
   Picker {
     prospects: Prospects(space.partners, plan.categories.size),
@@ -63,6 +77,13 @@ pub type Pick = car(Car) | set_aside | finished
 
 // Does one pair's worth of work.
 pub fn Picker.pick(edit self, ledger: Ledger) -> Pick {
+  claim @tracks_all_of(old self)
+  claim if result is :finished {
+    every pair: Pair {
+      if @tracks(pair) { @reason(pair) != :untried }
+    }
+  }
+
   target = @prospects.best_target() else return :finished
   @target = target
   match @find_car(target, ledger.refused) {
@@ -74,12 +95,20 @@ pub fn Picker.pick(edit self, ledger: Ledger) -> Pick {
   :set_aside
 }
 
-pub fn Picker.note_accepted(edit self, car: Car) { @prospects.note_accepted(car) }
+pub fn Picker.note_accepted(edit self, car: Car) {
+  claim every pair: Pair {
+    if (old self).tracks(pair) { @tracks(pair) or contains(car, pair) }
+  }
+
+  @prospects.note_accepted(car)
+}
 
 // A refusal that names a shortage isn't a failed attempt, since that shortage won't come up again.
 pub fn Picker.note_shortage(edit self, shortage: Shortage) { @available.rule_out(shortage) }
 
 pub fn Picker.note_unexplained_refusal(edit self, car: Car) {
+  claim @tracks_all_of(old self)
+
   @prospects.note_refused(car)
   target = @target else panic("a refusal follows a pick")
   @failed_attempts.increment(target)
@@ -157,6 +186,9 @@ fn Picker.explain_no_car(edit self, target: Pair, ledger: Ledger) -> Reason {
 }
 
 fn Picker.set_aside(edit self, pair: Pair, reason: Reason) {
+  proved require reason != :untried
+  claim @tracks_all_of(old self)
+
   @prospects.close(pair)
   @gaps[pair] = reason
 }

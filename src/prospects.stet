@@ -6,7 +6,7 @@
 // car's parts by Bayes' rule, and an acceptance clears them. These are only guesses: they steer the
 // picker, and never rule out a car.
 import bitset { BitSet }
-import ./plan { Option, Pair, pairs_in }
+import ./plan { Option, Pair, contains, pairs_in }
 
 // A risk is -ln(the chance of not causing a refusal), so a car's risk is the sum of its parts'.
 // At first, a car has this much from its options, as much from its pairs, and as much from luck.
@@ -21,7 +21,15 @@ pub type Prospects {
   risks: List<List<F32>>,  // `risks[a][b]` is a pair's risk, and `risks[a][a]` is an option's
 }
 
+pub spec fn Prospects.is_open(self, pair: Pair) -> Bool {
+  @open.get(pair.low) is some(others) and others.has(pair.high)
+}
+
 pub fn Prospects.new(take partners: List<BitSet>, categories: Size) -> Prospects {
+  claim every pair: Pair {
+    result.is_open(pair) == ((old partners).get(pair.low) is some(others) and others.has(pair.high))
+  }
+
   option_risk = F32(base_risk / F64(categories))
   pair_risk = F32(base_risk / F64(categories * (categories - 1) / 2))
   risks = List.filled_by(partners.size, a => {
@@ -32,12 +40,28 @@ pub fn Prospects.new(take partners: List<BitSet>, categories: Size) -> Prospects
 }
 
 pub fn Prospects.close(edit self, pair: Pair) {
+  claim every other: Pair {
+    @is_open(other) == ((old self).is_open(other) and other != pair)
+  }
+
   @open[pair.low].remove(pair.high)
   @open[pair.high].remove(pair.low)
 }
 
 pub fn Prospects.note_accepted(edit self, car: [Option]) {
-  for pair in pairs_in(car) { @close(pair) }
+  claim every pair: Pair {
+    @is_open(pair) == ((old self).is_open(pair) and not contains(car, pair))
+  }
+
+  pairs = pairs_in(car)
+  for at, pair in pairs {
+    invariant every other: Pair {
+      @is_open(other) == ((old self).is_open(other) and not pairs[..at].has(other))
+    }
+
+    @close(pair)
+  }
+
   for a in car {
     for b in car { @risks[a][b] = 0.0 }
   }
@@ -58,14 +82,37 @@ pub fn chance_of_supply(risk: F64) -> F64 { (-risk).exp() }
 // Returns the open pair to aim at next. The options that have the most left to cover come first,
 // since they set the length of the list, but those under suspicion wait.
 pub fn Prospects.best_target(self) -> Pair? {
+  claim if result is none {
+    every pair: Pair { not @is_open(pair) }
+  }
+
   urgency = List.filled_by(@open.size, option => {
     F64(@open[option].count()) * chance_of_supply(@risks[option][option])
   })
 
-  first = try urgency.find_max_by(each => each)
-  second =
-    try @open[first].list().max_by(other => urgency[other] * chance_of_supply(@risks[first][other]))
+  first = try @unfinished_options().max_by(option => urgency[option])
+  second = @open[first].list()
+      .max_by(other => urgency[other] * chance_of_supply(@risks[first][other]))
+    else panic("the first option has an open pair")
   Pair(Option(first), Option(second))
+}
+
+// The options that are in an open pair. This decides when a call is over, so it uses no guesses.
+fn Prospects.unfinished_options(self) -> List<Size> {
+  claim every pair: Pair {
+    if @is_open(pair) { result.has(pair.low) }
+  }
+
+  var options = List<Size>()
+  for option, others in @open {
+    invariant every pair: Pair {
+      if @is_open(pair) and pair.low < option { options.has(pair.low) }
+    }
+
+    if others.first_from(0) is not none { options.push(option) }
+  }
+
+  options
 }
 
 // The open pairs in a car or a part of one, and its risk.

@@ -1,7 +1,7 @@
 // Finds a whole car around a pair of options, or shows that there is none, by backtracking. That
 // problem is NP-complete, so each search has a budget of dead ends.
 import bitset { BitSet }
-import ./plan { Car, Option, Pair, Plan, Shortage }
+import ./plan { Car, Option, Pair, Plan, Shortage, wants }
 
 // Which options can go in a car together.
 pub type Space {
@@ -12,7 +12,17 @@ pub type Space {
 
 data Span { from: Size, to: Size }
 
+pub spec fn Space.joins(self, a: Int, b: Int) -> Bool {
+  @partners.get(a) is some(others) and others.has(b)
+}
+
 pub fn Space.new(plan: Plan) -> Space {
+  claim every pair: Pair {
+    if wants(plan, pair) {
+      result.joins(pair.low, pair.high) and result.joins(pair.high, pair.low)
+    }
+  }
+
   spans = plan.categories.map(category => {
     Span { from: category.options[0], to: category.options[0] + category.options.size }
   })
