@@ -10,6 +10,9 @@ import server/listener
 import ./talk
 import ./updates { Updates }
 
+// Holding and releasing its own update is all that a call does with what calls share.
+claim never uses Updates except [updates.hold, updates.release]
+
 data Options is cli.Cli {
   listen: net.Address,  // where callers connect
 }

@@ -125,6 +125,16 @@ test "of several calls that start at once for one update, just one runs" with sc
   })
 }
 
+test "an update stays held when other callers are turned away or finish" with scenarios {
+  with_server(() => {
+    _ = send("a", small_start())
+    expect fatal_error(send("b", small_start())) == "busy"
+    _ = refuse_one("ota-2", 1)
+    expect fatal_error(send("c", small_start())) == "busy"
+    expect field(send("a", accept(1)), "covered") == "1"
+  })
+}
+
 // Runs a call to its end, refusing one question, and returns the last lines.
 fn refuse_one(update: Str, refused: Int) -> List<Text> {
   var lines = send(update, small_start(update))
