@@ -43,6 +43,9 @@ pub fn Call.new(take plan: Plan, attempts: Attempts = default_attempts) -> Call 
   Call { picker: Picker(plan, attempts), ledger: Ledger(plan) }
 }
 
+// How many questions have been answered.
+pub fn Call.answers(self) -> Int { @ledger.accepted.size + @ledger.refused.size }
+
 // Does a short piece of work, after which there may be a proposal or an ending.
 pub fn Call.advance(edit self) {
   require @proposal is none and @ending is none

@@ -1,7 +1,9 @@
 // The record of one call: which cars were accepted and refused, and which pairs that covers. All
 // the counts that a caller sees come from here, and so does the decision that a car may be
 // proposed.
-import ./plan { Car, Option, Pair, Plan, Shortage, contains, is_permitted, needs, pairs_in, wants }
+import ./plan {
+  Car, Option, Pair, Plan, Shortage, contains, counts, is_permitted, needs, pairs_in, wants,
+}
 
 pub type Ledger {
   pub readonly plan: Plan,
@@ -19,6 +21,8 @@ pub type Ledger {
   claim every pair: Pair {
     @missing.has(pair) == (wants(@plan, pair) and not is_covered(@accepted, pair))
   }
+
+  claim counts(@covered.size + @missing.size, pair => wants(@plan, pair))
 
 pub spec fn is_covered(cars: [Car], pair: Pair) -> Bool {
   any car in cars { contains(car, pair) }

@@ -238,6 +238,13 @@ pub spec fn wants(plan: Plan, pair: Pair) -> Bool {
     and not plan.forbidden.has(pair)
 }
 
+// Exactly `count` different pairs pass the test.
+pub spec fn counts(count: Int, passes: fn(Pair) -> Bool) -> Bool {
+  any pairs: Set<Pair> {
+    pairs.size == count and every pair: Pair { pairs.has(pair) == passes(pair) }
+  }
+}
+
 pub fn Plan.wanted_pairs(self) -> Set<Pair> {
   claim every pair: Pair { result.has(pair) == wants(self, pair) }
 

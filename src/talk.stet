@@ -2,9 +2,9 @@
 import net
 import tasks
 import server/listener { Connection }
-import ./call { Call, Ending, Gap }
-import ./ledger { Ledger }
+import ./call { Call }
 import ./plan { Invalid, Plan }
+import ./report
 import ./updates
 import ./wire
 
@@ -19,41 +19,34 @@ pub const options: listener.Options = listener.Options {
 }
 
 pub fn handle_call(edit connection: Connection) {
-  run_call(edit connection) catch Invalid(e) {
-    connection.send(wire.error_line(:invalid, e.message))
-  }
+  claim never uses Connection.send except [send, send_error]
+
+  run_call(edit connection) catch Invalid(e) { send_error(edit connection, :invalid, e.message) }
 }
 
 fn run_call(edit connection: Connection) {
   :start(start) = receive(edit connection)
     else fail Invalid { message: "the first message must be a start" }
   hold = updates.hold(start.update)
-    else return connection.send(wire.error_line(:busy, "{start.update} already has a call open"))
+    else return send_error(edit connection, :busy, "{start.update} already has a call open")
 
   var call = Call(Plan(start.options, start.forbidden), start.attempts)
-  send(edit connection, :started(wire.Started { update: start.update, total: call.ledger.total() }))
+  send(edit connection, call, report.started(call, start.update))
   connection.flush()
   connection.idle_timeout = answer_timeout
-  ending = pick_cars(edit connection, edit call)
+  pick_cars(edit connection, edit call)
 
   // This comes before the report, so a caller who has read that can call again at once.
   hold.end()
-  send_report(edit connection, call, ending)
+  send_report(edit connection, call)
 }
 
-fn pick_cars(edit connection: Connection, edit call: Call) -> Ending {
-  loop {
-    if call.ending is some(ending) { return ending }
+fn pick_cars(edit connection: Connection, edit call: Call) {
+  while call.ending is none {
     call.advance()
-    if call.proposal is some(car) {
-      question = wire.Question {
-        id: call.ledger.accepted.size + call.ledger.refused.size + 1,
-        car: call.ledger.plan.name_options(car),
-        covered: call.ledger.covered.size,
-      }
-
-      send(edit connection, :ask(question))
-      take_answer(edit connection, edit call, question.id)
+    if call.proposal is not none {
+      send(edit connection, call, report.question(call))
+      take_answer(edit connection, edit call)
     } else if call.ending is none and listener.is_draining() {
       // A hard plan can go a long while without a read, which is what usually notices a shutdown.
       connection.mark_idle()
@@ -65,10 +58,10 @@ fn pick_cars(edit connection: Connection, edit call: Call) -> Ending {
 }
 
 // A bad answer gets an error, and the question stands, so that a slip doesn't cost the whole call.
-fn take_answer(edit connection: Connection, edit call: Call, id: Int) {
+fn take_answer(edit connection: Connection, edit call: Call) {
   loop {
-    apply_answer(edit call, id, receive(edit connection)) catch Invalid(e) {
-      connection.send(wire.error_line(:invalid, e.message))
+    apply_answer(edit call, receive(edit connection)) catch Invalid(e) {
+      send_error(edit connection, :invalid, e.message)
       continue
     }
 
@@ -76,7 +69,8 @@ fn take_answer(edit connection: Connection, edit call: Call, id: Int) {
   }
 }
 
-fn apply_answer(edit call: Call, id: Int, answer: wire.FromCaller) {
+fn apply_answer(edit call: Call, answer: wire.FromCaller) {
+  id = call.answers() + 1
   match answer {
     :accept(acceptance) if acceptance.id == id => call.accept()
     :refuse(refusal) if refusal.id == id => {
@@ -87,30 +81,18 @@ fn apply_answer(edit call: Call, id: Int, answer: wire.FromCaller) {
   }
 }
 
-fn send_report(edit connection: Connection, call: Call, ending: Ending) {
-  plan = call.ledger.plan
-  for car in call.ledger.accepted {
-    send(edit connection, :test(wire.Test { car: plan.name_options(car) }))
+fn send_report(edit connection: Connection, call: Call) {
+  for at in 0..call.ledger.accepted.size {
+    send(edit connection, call, report.test_at(call, at))
     let_others_run()
   }
 
-  for Gap { pair, reason } in call.gaps() {
-    send(edit connection, :gap(wire.Gap { pair: plan.name_options([pair.low, pair.high]), reason }))
+  for gap in call.gaps() {
+    send(edit connection, call, report.gap(call, gap))
     let_others_run()
   }
 
-  send(edit connection, :done(summarize(call.ledger, ending)))
-}
-
-fn summarize(ledger: Ledger, ending: Ending) -> wire.Summary {
-  wire.Summary {
-    ending,
-    tests: ledger.accepted.size,
-    refused: ledger.refused.size,
-    covered: ledger.covered.size,
-    gaps: ledger.missing.size,
-    total: ledger.total(),
-  }
+  send(edit connection, call, report.summary(call))
 }
 
 // Only a shutdown cancels a call.
@@ -118,8 +100,14 @@ fn let_others_run() {
   if not tasks.yield_now() { fail listener.EndReason.draining }
 }
 
-fn send(edit connection: Connection, message: wire.FromServer) {
+fn send(edit connection: Connection, call: Call, message: wire.FromServer) {
+  proved require report.is_true(message, call)
+
   connection.send(wire.encode(message))
+}
+
+fn send_error(edit connection: Connection, code: wire.Code, message: Str) {
+  connection.send(wire.error_line(code, message))
 }
 
 fn receive(edit connection: Connection) -> wire.FromCaller {
