@@ -89,17 +89,7 @@ pub fn Call.refuse(edit self, lacking: [Option] = []) {
   claim old @proposal is some(car)
     and succeeds == (lacking.size <= 2 and every option in lacking { car.has(option) })
 
-  // This rules out the proposal and every car that has all of `lacking`, and no other car.
-  claim if succeeds { old @proposal is some(car) and @ledger.refused.has(car) }
-  claim if succeeds {
-    every other: Car {
-      is_ruled_out(@ledger, other)
-        == (is_ruled_out(old @ledger, other)
-          or old @proposal == other
-          or has_all_of(other, lacking))
-    }
-  }
-
+  claim if succeeds { @follows_refusal(old self, lacking) }
   claim if fails { identical(self, old self) }
   claim @ledger.accepted == old @ledger.accepted
 
@@ -112,6 +102,17 @@ pub fn Call.refuse(edit self, lacking: [Option] = []) {
 
   @ledger.refuse(car, shortage)
   @proposal = none
+}
+
+// A refusal rules out the proposal and every car that has all of `lacking`, and no other car.
+pub spec fn Call.follows_refusal(self, earlier: Call, lacking: [Option]) -> Bool {
+  earlier.proposal is some(refused)
+    and @ledger.refused.has(refused)
+    and @ledger.refused.size == earlier.ledger.refused.size + 1
+    and every car: Car {
+      is_ruled_out(@ledger, car)
+        == (is_ruled_out(earlier.ledger, car) or car == refused or has_all_of(car, lacking))
+    }
 }
 
 // A refusal that names nothing says nothing of other cars.

@@ -338,6 +338,8 @@ pub proof fn permitted_cars_obey(
 ) {
   require has_catalog(plan, catalog), has_pairings(plan, forbidden)
   require is_permitted(plan, car), are_called(plan, car, named)
+
+  about are_called(plan, car, named), obeys(named, catalog, forbidden)
   claim obeys(named, catalog, forbidden)
 
   calls_what_is_offered(plan, catalog)

@@ -1,7 +1,7 @@
 // What the caller is told about a call, and what it means for that to be true. Nothing but an error
 // is sent without a proof that it is.
 import ./call { Call, Gap }
-import ./ledger { is_covered, is_worth_asking }
+import ./ledger { Ledger, is_covered, is_worth_asking }
 import ./plan { are_called, counts, wants }
 import ./wire { FromServer }
 
@@ -29,6 +29,19 @@ pub spec fn is_true(message: FromServer, call: Call) -> Bool {
       and counts(summary.total, pair => wants(ledger.plan, pair))
       and summary.covered + summary.gaps == summary.total
     :error(_) => false
+  }
+}
+
+// The report has each accepted car in turn, then each gap, and then the summary.
+pub spec fn is_line(message: FromServer, at: Int, call: Call) -> Bool {
+  Ledger { plan, accepted, missing, .. } = call.ledger
+  match message {
+    :test(test) => accepted.get(at) is some(car) and are_called(plan, car, test.car)
+    :gap(line) => call.gaps().get(at - accepted.size) is some(gap)
+      and are_called(plan, [gap.pair.low, gap.pair.high], line.pair)
+      and line.reason == gap.reason
+    :done(_) => at == accepted.size + missing.size
+    :started(_) | :ask(_) | :error(_) => false
   }
 }
 

@@ -3,7 +3,7 @@ import net
 import tasks
 import server/listener { Connection }
 import ./call { Call }
-import ./plan { Invalid, Plan }
+import ./plan { Invalid, Option, Plan, are_called, has_catalog, has_pairings, obeys }
 import ./report
 import ./updates
 import ./wire
@@ -21,12 +21,36 @@ pub const options: listener.Options = listener.Options {
 pub fn handle_call(edit connection: Connection) {
   claim never uses Connection.send except [send, send_error]
 
+  // Only an answer that has just been read can accept or refuse a car, or stop the call.
+  claim never uses Call.accept except [apply_answer]
+  claim never uses Call.refuse except [apply_answer]
+  claim never uses Call.stop except [apply_answer]
+  claim before apply_answer(_, answer) { last receive returned heard and identical(heard, answer) }
+
   run_call(edit connection) catch Invalid(e) { send_error(edit connection, :invalid, e.message) }
 }
 
 fn run_call(edit connection: Connection) {
   :start(start) = receive(edit connection)
     else fail Invalid { message: "the first message must be a start" }
+  serve(edit connection, start)
+}
+
+fn serve(edit connection: Connection, start: wire.Start) {
+  // Whatever is sent is about the plan that was submitted, and its update was free.
+  claim before send(_, call, _) {
+    has_catalog(call.ledger.plan, start.options) and has_pairings(call.ledger.plan, start.forbidden)
+  }
+
+  claim before send(_, _, _) {
+    any updates.hold(update) returned held { update == start.update and held is not none }
+  }
+
+  // Rule 1, with nothing in it but what the caller wrote and what the caller reads.
+  claim before send(_, _, message) {
+    if message is :ask(question) { obeys(question.car, start.options, start.forbidden) }
+  }
+
   hold = updates.hold(start.update)
     else return send_error(edit connection, :busy, "{start.update} already has a call open")
 
@@ -70,6 +94,32 @@ fn take_answer(edit connection: Connection, edit call: Call) {
 }
 
 fn apply_answer(edit call: Call, answer: wire.FromCaller) {
+  spec asked = (old call).answers() + 1
+  claim if fails { identical(call, old call) }
+
+  // A car joins the list just when the caller accepts its question.
+  claim if answer is :accept(acceptance) and acceptance.id == asked {
+    succeeds
+      and old call.proposal is some(car)
+      and call.ledger.accepted == old call.ledger.accepted + [car]
+  } else {
+    call.ledger.accepted == old call.ledger.accepted
+  }
+
+  // A refusal rules out the proposal and the cars that have what it names, and nothing else does.
+  claim if succeeds and answer is :refuse(refusal) {
+    refusal.id == asked and any lacking: List<Option> {
+      are_called(call.ledger.plan, lacking, refusal.lacking)
+        and call.follows_refusal(old call, lacking)
+    }
+  } else {
+    identical(call.ledger.refused, old call.ledger.refused)
+      and identical(call.ledger.shortages, old call.ledger.shortages)
+  }
+
+  // The next question has a new id, so an answer that's repeated can't count twice.
+  claim if succeeds and answer is not :stop { call.answers() == asked }
+
   id = call.answers() + 1
   match answer {
     :accept(acceptance) if acceptance.id == id => call.accept()
@@ -82,12 +132,21 @@ fn apply_answer(edit call: Call, answer: wire.FromCaller) {
 }
 
 fn send_report(edit connection: Connection, call: Call) {
+  claim before send(_, _, message) { report.is_line(message, send.calls.size, call) }
+  claim if succeeds {
+    send.calls.size == call.ledger.accepted.size + call.ledger.missing.size + 1
+  }
+
   for at in 0..call.ledger.accepted.size {
+    invariant send.calls.size == at
+
     send(edit connection, call, report.test_at(call, at))
     let_others_run()
   }
 
-  for gap in call.gaps() {
+  for at, gap in call.gaps() {
+    invariant send.calls.size == call.ledger.accepted.size + at
+
     send(edit connection, call, report.gap(call, gap))
     let_others_run()
   }
