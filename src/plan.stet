@@ -39,6 +39,12 @@ pub type Plan {
     every option in category.options { option < @options.size and @options[option].category == at }
   }
 
+  // A category's options have consecutive numbers.
+  claim every category in @categories {
+    category.options.size > 0
+      and every i, option in category.options { option == category.options[0] + i }
+  }
+
   // No two options go by the same names.
   claim @categories.all_distinct(category => category.name)
   claim @options.all_distinct(info => (info.category, info.name))

@@ -1,49 +1,117 @@
 // Finds a whole car around a pair of options, or shows that there is none, by backtracking. That
 // problem is NP-complete, so each search has a budget of dead ends.
 import bitset { BitSet }
-import ./plan { Car, Option, Pair, Plan, Shortage, wants }
+import ./plan {
+  Car, Option, Pair, Plan, Shortage, contains, is_permitted, max_options, needs, wants,
+}
 
 // Which options can go in a car together.
 pub type Space {
-  spans: List<Span>,  // for each category, its options' numbers
+  spans: List<Span>,       // for each category, its options' numbers
+  categories: List<Size>,  // for each option, its category
   // for each option, those in other categories that can go with it
   pub readonly partners: List<BitSet>,
 }
+  claim @partners.size == @categories.size
+    and every category in @categories { category < @spans.size }
+  claim every at, span in @spans {
+    every option: Int { span.has(option) == (@categories.get(option) == at) }
+  }
+
+  claim every a: Int {
+    every b: Int {
+      if joins(@partners, a, b) { joins(@partners, b, a) and @categories[a] != @categories[b] }
+    }
+  }
 
 data Span { from: Size, to: Size }
 
-pub spec fn Space.joins(self, a: Int, b: Int) -> Bool {
-  @partners.get(a) is some(others) and others.has(b)
+pub spec fn joins(partners: [BitSet], a: Int, b: Int) -> Bool {
+  partners.get(a) is some(others) and others.has(b)
+}
+
+// The car has an option from each category, and any two of them can go together.
+pub spec fn Space.allows(self, car: [Option]) -> Bool {
+  car.size == @spans.size
+    and (every at, option in car { @categories.get(option) == at })
+    and every i, a in car {
+      every j, b in car { i == j or joins(@partners, a, b) }
+    }
 }
 
 pub fn Space.new(plan: Plan) -> Space {
   claim every pair: Pair {
-    if wants(plan, pair) {
-      result.joins(pair.low, pair.high) and result.joins(pair.high, pair.low)
-    }
+    joins(result.partners, pair.low, pair.high) == wants(plan, pair)
   }
+
+  claim every car: Car { result.allows(car) == is_permitted(plan, car) }
 
   spans = plan.categories.map(category => {
     Span { from: category.options[0], to: category.options[0] + category.options.size }
   })
 
+  prove every at, span in spans {
+    every option: Int {
+      if span.has(option) { plan.categories[at].options[option - span.from] == option }
+    }
+  }
+
+  Space { spans, categories: plan.options.map(info => info.category), partners: partners_in(plan) }
+}
+
+fn partners_in(plan: Plan) -> List<BitSet> {
+  claim result.size == plan.options.size
+  claim every a: Int {
+    every b: Int {
+      joins(result, a, b) == (is_pair(a, b) and wants(plan, Pair(Option(a), Option(b))))
+    }
+  }
+
   var partners = List.filled(plan.options.size, BitSet())
-  for pair in plan.wanted_pairs() {
+  pairs = plan.wanted_pairs().keys()
+  for at, pair in pairs {
+    invariant partners.size == plan.options.size
+    invariant every a: Int {
+      every b: Int {
+        joins(partners, a, b) == (is_pair(a, b) and pairs[..at].has(Pair(Option(a), Option(b))))
+      }
+    }
+
     partners[pair.low].add(pair.high)
     partners[pair.high].add(pair.low)
   }
 
-  Space { spans, partners }
+  partners
 }
 
+spec fn is_pair(a: Int, b: Int) -> Bool { 0 <= a < max_options and 0 <= b < max_options and a != b }
+
 pub fn Space.rule_out(edit self, shortage: Shortage) {
+  // It keeps every car that can do without.
+  claim every car: Car {
+    if (old self).allows(car) and not needs(car, shortage) { @allows(car) }
+  }
+
   match shortage {
-    :option(option) => for other in @partners[option].list() { @separate(option, other) }
+    :option(option) => for other in @partners[option].list() {
+      invariant every car: Car {
+        if (old self).allows(car) and not car.has(option) { @allows(car) }
+      }
+
+      @separate(option, other)
+    }
     :pair(pair) => @separate(pair.low, pair.high)
   }
 }
 
 fn Space.separate(edit self, a: Size, b: Size) {
+  claim every x: Int {
+    every y: Int {
+      joins(@partners, x, y)
+        == (joins(old @partners, x, y) and (x, y) != (a, b) and (x, y) != (b, a))
+    }
+  }
+
   @partners[a].remove(b)
   @partners[b].remove(a)
 }
@@ -67,61 +135,175 @@ pub fn Space.find_car(
   edit budget: Int,
   rank: fn([Option], Option) -> F64,
 ) -> Outcome {
+  claim if result is :found(car) {
+    @allows(car) and contains(car, pair) and not refused.has(car)
+  }
+
+  claim if result is :no_car {
+    every car: Car {
+      if @allows(car) and contains(car, pair) { refused.has(car) }
+    }
+  }
+
   if not @partners[pair.low].has(pair.high) { return :no_car }
 
+  var car = List.filled(@spans.size, pair.low)
+  car[@categories[pair.high]] = pair.high
   var search = Search {
     space: self,
     refused,
     budget,
     chosen: [pair.low, pair.high],
-    remaining: @spans
-      .filter(span => not span.has(pair.low) and not span.has(pair.high))
-      .map(span => Choice { span }),
+    car,
+    remaining: @choices_beside(pair),
   }
 
+  prove not is_open(search.remaining, @categories[pair.low])
+    and search.car[@categories[pair.low]] == pair.low
+  prove not is_open(search.remaining, @categories[pair.high])
+    and search.car[@categories[pair.high]] == pair.high
   outcome = search.complete(@narrow(@partners[pair.low], pair.high), rank)
   budget = search.budget
   outcome
 }
 
-fn Span.has(self, option: Option) -> Bool { @from <= option < @to }
+fn Space.choices_beside(self, pair: Pair) -> List<Choice> {
+  claim are_choices(self, result)
+  claim every at, span in @spans {
+    is_open(result, at) == not (span.has(pair.low) or span.has(pair.high))
+  }
+
+  var choices = List<Choice>()
+  for category, span in @spans {
+    invariant are_choices(self, choices) and every choice in choices { choice.category < category }
+    invariant every at in 0..category {
+      is_open(choices, at) == not (@spans[at].has(pair.low) or @spans[at].has(pair.high))
+    }
+
+    if not span.has(pair.low) and not span.has(pair.high) {
+      choices.push(Choice { category, span })
+    }
+  }
+
+  choices
+}
+
+fn Span.has(self, option: Int) -> Bool { @from <= option < @to }
 
 // Returns the candidates that can go with the option.
 fn Space.narrow(self, take candidates: BitSet, option: Option) -> BitSet {
+  claim every other: Int {
+    result.has(other) == ((old candidates).has(other) and joins(@partners, option, other))
+  }
+
   candidates.retain_all(@partners[option])
   candidates
 }
 
 // A category to choose from, and the number of dead ends that it has had a part in.
-data Choice { span: Span, dead_ends: Int = 0 }
+data Choice { category: Size, span: Span, dead_ends: Int = 0 }
 
 type Search {
   space: read Space,
   refused: read Set<Car>,
   budget: Int,
-  chosen: List<Option>,
+  chosen: List<Option>,  // in the order that they were chosen
+  car: Car,              // the same by category, with any option at all in a category that remains
   remaining: List<Choice>,
 }
 
-// `candidates` has the options that can go with all those that are chosen.
+spec fn is_open(remaining: [Choice], category: Int) -> Bool {
+  any choice in remaining { choice.category == category }
+}
+
+spec fn are_choices(space: Space, remaining: [Choice]) -> Bool {
+  remaining.all_distinct(choice => choice.category)
+    and every choice in remaining { space.spans.get(choice.category) == choice.span }
+}
+
+// The other car has all the options that are chosen.
+spec fn agrees(car: [Option], remaining: [Choice], other: [Option]) -> Bool {
+  other.size == car.size
+    and every at, option in car { is_open(remaining, at) or other[at] == option }
+}
+
+// The chosen options can go together, and `candidates` has just those that can go with them all.
+spec fn is_on_track(space: Space, car: [Option], remaining: [Choice], candidates: BitSet) -> Bool {
+  car.size == space.spans.size
+    and are_choices(space, remaining)
+    and (every at, option in car { is_open(remaining, at) or space.categories.get(option) == at })
+    and (every i, a in car {
+      every j, b in car {
+        i == j or is_open(remaining, i) or is_open(remaining, j) or joins(space.partners, a, b)
+      }
+    })
+    and every other: Int {
+      candidates.has(other) == every at, option in car {
+        is_open(remaining, at) or joins(space.partners, option, other)
+      }
+    }
+}
+
 // allow(may-not-terminate): each level takes one category from `remaining`, which has at most 62.
 fn Search.complete(edit self, candidates: BitSet, rank: fn([Option], Option) -> F64) -> Outcome {
-  at = @tightest_choice(candidates) else {
-    car = @chosen.sorted()
-    return if @refused.has(car) { :no_car } else { :found(car) }
+  proved require is_on_track(@space, @car, @remaining, candidates)
+  claim identical(@space, old @space) and identical(@refused, old @refused)
+  claim if result is :found(car) {
+    @space.allows(car) and agrees(old @car, old @remaining, car) and not @refused.has(car)
   }
 
-  var choice = @remaining.swap_remove(at), ranked = List<(F64, Option)>()
-  candidates.each_in(choice.span.from, choice.span.to, number => {
-    ranked.push((rank(@chosen, Option(number)), Option(number)))
-  })
+  claim if result is :no_car {
+    every car: Car {
+      if @space.allows(car) and agrees(old @car, old @remaining, car) { @refused.has(car) }
+    }
+  }
 
-  ranked.sort_by(((score, _)) => -score)
+  // It has then taken back all its own choices.
+  claim if result is :no_car {
+    agrees(old @car, old @remaining, @car)
+      and are_choices(@space, @remaining)
+      and every category: Int {
+        is_open(@remaining, category) == is_open(old @remaining, category)
+      }
+  }
 
-  for (_, option) in ranked {
+  at = @tightest_choice(candidates) else {
+    return if @refused.has(@car) { :no_car } else { :found(@car) }
+  }
+
+  proof has_a_candidate(@space, @car, @remaining, candidates, @remaining[at])
+  var choice = @remaining.swap_remove(at)
+  spec category = choice.category
+  ranked = choice.ranked(candidates, option => rank(@chosen, option))
+  for tried, (_, option) in ranked {
+    invariant identical(@space, old @space) and identical(@refused, old @refused)
+    invariant choice.category == category and @space.spans.get(category) == choice.span
+    invariant agrees(old @car, old @remaining, @car) and are_choices(@space, @remaining)
+    invariant every other: Int {
+      is_open(@remaining, other) == (is_open(old @remaining, other) and other != category)
+    }
+
+    invariant every car: Car {
+      if @space.allows(car)
+          and agrees(old @car, old @remaining, car)
+          and ranked[..tried].any(each => each.1 == car[category]) {
+        @refused.has(car)
+      }
+    }
+
     narrowed = @space.narrow(copy candidates, option)
-    if @remaining.find_where(other => other.count(narrowed) == 0) is some(emptied) {
+    @car[choice.category] = option
+    prove is_on_track(@space, @car, @remaining, narrowed)
+    prove every car: Car {
+      if agrees(old @car, old @remaining, car) and car[category] == option {
+        agrees(@car, @remaining, car)
+      }
+    }
+
+    if @remaining.find_where(other => other.is_emptied(narrowed)) is some(emptied) {
       if @budget == 0 { return :undecided }
+      proof has_a_candidate(@space, @car, @remaining, narrowed, @remaining[emptied])
+      prove every car: Car { not (@space.allows(car) and agrees(@car, @remaining, car)) }
       @budget -= 1
       choice.dead_ends += 1
       @remaining[emptied].dead_ends += 1
@@ -134,8 +316,42 @@ fn Search.complete(edit self, candidates: BitSet, rank: fn([Option], Option) -> 
     _ = @chosen.pop()
   }
 
+  prove every car: Car {
+    if @space.allows(car) and agrees(old @car, old @remaining, car) {
+      ranked.any(each => each.1 == car[category])
+    }
+  }
+
   @remaining.push(choice)
   :no_car
+}
+
+// Returns the category's candidates with their ranks, highest first.
+fn Choice.ranked(self, candidates: BitSet, rank: fn(Option) -> F64) -> List<(F64, Option)> {
+  claim every option: Option {
+    result.any(each => each.1 == option) == (@span.has(option) and candidates.has(option))
+  }
+
+  var ranked = List<(F64, Option)>()
+  for number in @span.from..@span.to {
+    invariant every option: Option {
+      ranked.any(each => each.1 == option)
+        == (@span.from <= option < number and candidates.has(option))
+    }
+
+    if candidates.has(number) { ranked.push((rank(Option(number)), Option(number))) }
+  }
+
+  ranked.sort_by(((score, _)) => -score)
+  ranked
+}
+
+fn Choice.is_emptied(self, candidates: BitSet) -> Bool {
+  claim if result {
+    every option: Int { not (@span.has(option) and candidates.has(option)) }
+  }
+
+  not (candidates.first_from(@span.from) is some(first) and first < @span.to)
 }
 
 // Prefers a category that has few candidates and many dead ends. Without the dead ends, a clash
@@ -145,3 +361,19 @@ fn Search.tightest_choice(self, candidates: BitSet) -> Int? {
 }
 
 fn Choice.count(self, candidates: BitSet) -> Int { candidates.count_in(@span.from, @span.to) }
+
+// Any car that completes this one takes a candidate from each category that remains.
+proof fn has_a_candidate(
+  space: Space,
+  car: [Option],
+  remaining: [Choice],
+  candidates: BitSet,
+  choice: Choice,
+) {
+  require is_on_track(space, car, remaining, candidates), remaining.has(choice)
+  claim every other: Car {
+    if space.allows(other) and agrees(car, remaining, other) {
+      choice.span.has(other[choice.category]) and candidates.has(other[choice.category])
+    }
+  }
+}
