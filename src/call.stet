@@ -1,7 +1,7 @@
 // One call, without its connection. The picker suggests cars, but a car only becomes the proposal
 // if the ledger allows it.
 import ./ledger { Ledger, is_ruled_out, is_worth_asking }
-import ./picker { Attempts, Picker, Reason, default_attempts }
+import ./picker { Attempts, Picker, Reason, default_attempts, explains }
 import ./plan { Car, Invalid, Option, Pair, Plan, Shortage, needs }
 
 // Every refused car has to be remembered, so this bounds a call's memory.
@@ -24,12 +24,18 @@ pub type Call {
   claim if @proposal is some(car) { is_worth_asking(@ledger, car) }
 
   claim @proposal is none or @ending is none
+  claim if @ending == :too_many_refusals { @ledger.refused.size >= @max_refusals }
 
   // No missing pair is lost sight of, and a call only finishes once each has a reason.
   claim every pair in @ledger.missing { @picker.tracks(pair) }
   claim if @ending == :finished {
     every pair in @ledger.missing { @picker.reason(pair) != :untried }
   }
+
+  // The reasons stay true, whatever is accepted or refused later.
+  claim @picker.matches(@ledger)
+  claim if @proposal is some(car) { @picker.aimed(car) }
+  claim every method { @picker.attempts == old @picker.attempts }
 
   // A refusal or a shortage is never forgotten, and the plan never changes.
   claim every method { @ledger.shortages.has_all(old @ledger.shortages) }
@@ -39,9 +45,12 @@ pub type Call {
 pub fn Call.new(take plan: Plan, attempts: Attempts = default_attempts) -> Call {
   claim identical(result.ledger.plan, plan) and result.ledger.accepted.is_empty()
   claim result.ledger.refused.is_empty() and result.ledger.shortages.is_empty()
+  claim result.attempts() == attempts and result.ending is none
 
   Call { picker: Picker(plan, attempts), ledger: Ledger(plan) }
 }
+
+pub spec fn Call.attempts(self) -> Attempts { @picker.attempts }
 
 // How many questions have been answered.
 pub fn Call.answers(self) -> Int { @ledger.accepted.size + @ledger.refused.size }
@@ -95,12 +104,9 @@ pub fn Call.refuse(edit self, lacking: [Option] = []) {
 
   car = @proposal else panic("there is no proposal to refuse")
   shortage = shortage_in(car, lacking)
-  match shortage {
-    some(lacked) => @picker.note_shortage(lacked)
-    none => @picker.note_unexplained_refusal(car)
-  }
-
+  spec before = @ledger
   @ledger.refuse(car, shortage)
+  @picker.note_refused(car, shortage, proof_only(before), proof_only(@ledger))
   @proposal = none
 }
 
@@ -141,15 +147,20 @@ fn shortage_in(car: Car, lacking: [Option]) -> Shortage? {
 
 pub data Gap { pair: Pair, reason: Reason }
 
+// The pair is missing, and the reason is true of it.
+pub spec fn Call.has_gap(self, pair: Pair, reason: Reason) -> Bool {
+  @ledger.missing.has(pair)
+    and explains(reason, pair, @ledger, @attempts())
+    and (reason != :untried or @ending != :finished)
+}
+
 pub fn Call.gaps(self) -> List<Gap> {
   claim result.size == @ledger.missing.size
   claim every pair: Pair {
     result.any(gap => gap.pair == pair) == @ledger.missing.has(pair)
   }
 
-  claim if @ending == :finished {
-    every gap in result { gap.reason != :untried }
-  }
+  claim every gap in result { @has_gap(gap.pair, gap.reason) }
 
   pairs = @ledger.missing.keys().sorted_by(pair => (pair.low, pair.high))
   pairs.map(pair => Gap { pair, reason: @picker.reason(pair) })

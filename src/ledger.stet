@@ -22,6 +22,7 @@ pub type Ledger {
     @missing.has(pair) == (wants(@plan, pair) and not is_covered(@accepted, pair))
   }
 
+  claim if @refused.is_empty() { @shortages.is_empty() }
   claim counts(@covered.size + @missing.size, pair => wants(@plan, pair))
 
 pub spec fn is_covered(cars: [Car], pair: Pair) -> Bool {
@@ -96,6 +97,18 @@ pub fn Ledger.accept(edit self, car: Car) {
   @accepted.push(car)
 }
 
+// `after` has one more refused car, and perhaps a shortage, and nothing else has changed.
+pub spec fn adds_refusal(before: Ledger, after: Ledger, car: Car, shortage: Shortage?) -> Bool {
+  after.refused.keys() == before.refused.keys() + [car]
+    and (every other: Car {
+      after.refused.has(other) == (other == car or before.refused.has(other))
+    })
+    and (every other: Shortage {
+      after.shortages.has(other) == (shortage == other or before.shortages.has(other))
+    })
+    and identical(after.plan, before.plan)
+}
+
 pub fn Ledger.refuse(edit self, car: Car, shortage: Shortage? = none) {
   claim every other: Car {
     @refused.has(other) == (other == car or (old @refused).has(other))
@@ -105,6 +118,7 @@ pub fn Ledger.refuse(edit self, car: Car, shortage: Shortage? = none) {
     @shortages.has(other) == (shortage == other or (old @shortages).has(other))
   }
 
+  claim if not (old @refused).has(car) { adds_refusal(old self, self, car, shortage) }
   claim identical(self, Ledger { ..old self, refused: @refused, shortages: @shortages })
 
   @refused.add(car)

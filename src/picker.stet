@@ -1,10 +1,10 @@
 // Chooses which car to ask for next. It aims at one open pair, and fills in the rest of the car so
 // as to cover many others.
 import random
-import ./ledger { Ledger }
-import ./plan { Car, Option, Pair, Plan, Shortage, contains, wants }
+import ./ledger { Ledger, adds_refusal, is_ruled_out }
+import ./plan { Car, Option, Pair, Plan, Shortage, contains, is_permitted, needs, wants }
 import ./prospects { Prospects, Worth, chance_of_supply }
-import ./search { Outcome, Space }
+import ./search { Outcome, Space, is_answer }
 
 // Why a pair wasn't covered.
 pub type Reason =
@@ -13,6 +13,23 @@ pub type Reason =
   | given_up     // As many cars were aimed at it, and refused, as the caller allowed.
   | undecided    // A search ran out of budget before it could tell if a car is left, or why not.
   | untried      // The call ended while it was still open.
+
+// What each reason tells the caller about the cars that have the pair.
+pub spec fn explains(reason: Reason, pair: Pair, ledger: Ledger, attempts: Attempts) -> Bool {
+  match reason {
+    :impossible => not any car: Car { is_permitted(ledger.plan, car) and contains(car, pair) }
+    :unavailable => (any car: Car { is_permitted(ledger.plan, car) and contains(car, pair) })
+      and every car: Car {
+        if is_permitted(ledger.plan, car) and contains(car, pair) { is_ruled_out(ledger, car) }
+      }
+    :given_up => refusals_with(ledger.refused, pair) >= attempts
+    :undecided | :untried => true
+  }
+}
+
+pub spec fn refusals_with(refused: Set<Car>, pair: Pair) -> Int {
+  refused.keys().count(car => contains(car, pair))
+}
 
 // How many cars that are aimed at one pair may be refused without a reason.
 pub type Attempts = Int where it >= 1
@@ -34,7 +51,7 @@ pub type Picker {
   permitted: Space,  // what the plan allows
   available: Space,  // the same, without what the caller has said that it lacks
   prospects: Prospects,
-  attempts: Attempts,
+  pub readonly attempts: Attempts,
   candidates: Int,
   target: Pair? = none,  // what the latest car was aimed at
   failed_attempts: Map<Pair, Int> = Map(),
@@ -53,6 +70,20 @@ pub spec fn Picker.tracks_all_of(self, earlier: Picker) -> Bool {
   }
 }
 
+// The picker searches among the right cars, and all that it has concluded is true.
+pub spec fn Picker.matches(self, ledger: Ledger) -> Bool {
+  (every car: Car { @permitted.allows(car) == is_permitted(ledger.plan, car) })
+    and (every car: Car {
+      if is_permitted(ledger.plan, car) and not @available.allows(car) {
+        any shortage in ledger.shortages { needs(car, shortage) }
+      }
+    })
+    and (every pair, count in @failed_attempts { count <= refusals_with(ledger.refused, pair) })
+    and every pair, reason in @gaps { explains(reason, pair, ledger, @attempts) }
+}
+
+pub spec fn Picker.aimed(self, car: Car) -> Bool { @target is some(pair) and contains(car, pair) }
+
 pub fn Picker.new(
   plan: Plan,
   attempts: Attempts = default_attempts,
@@ -61,6 +92,12 @@ pub fn Picker.new(
   claim every pair: Pair {
     if wants(plan, pair) { result.tracks(pair) }
   }
+
+  claim every ledger: Ledger {
+    if identical(ledger.plan, plan) { result.matches(ledger) }
+  }
+
+  claim result.attempts == attempts
 
   space = Space(plan)
   Picker {
@@ -77,6 +114,9 @@ pub type Pick = car(Car) | set_aside | finished
 
 // Does one pair's worth of work.
 pub fn Picker.pick(edit self, ledger: Ledger) -> Pick {
+  proved require @matches(ledger)
+  claim @matches(ledger)
+  claim if result is :car(car) { @aimed(car) }
   claim @tracks_all_of(old self)
   claim if result is :finished {
     every pair: Pair {
@@ -103,15 +143,35 @@ pub fn Picker.note_accepted(edit self, car: Car) {
   @prospects.note_accepted(car)
 }
 
-// A refusal that names a shortage isn't a failed attempt, since that shortage won't come up again.
-pub fn Picker.note_shortage(edit self, shortage: Shortage) { @available.rule_out(shortage) }
+// Notes a refusal that the ledger has just recorded. One that names a shortage isn't a failed
+// attempt, since that shortage won't come up again.
+pub fn Picker.note_refused(
+  edit self,
+  car: Car,
+  shortage: Shortage?,
+  before: ProofOnly<Ledger>,
+  after: ProofOnly<Ledger>,
+) {
+  proved require @matches(before) and @aimed(car) and adds_refusal(before, after, car, shortage)
+  claim @matches(after) and @tracks_all_of(old self)
 
-pub fn Picker.note_unexplained_refusal(edit self, car: Car) {
-  claim @tracks_all_of(old self)
+  prove every pair: Pair {
+    refusals_with(after.refused, pair)
+      == refusals_with(before.refused, pair) + Int(contains(car, pair))
+  }
+
+  prove every other: Car {
+    if is_ruled_out(before, other) { is_ruled_out(after, other) }
+  }
+
+  prove every pair, reason in @gaps { explains(reason, pair, after, @attempts) }
+  prove @matches(after)
+  if shortage is some(lacked) { return @available.rule_out(lacked) }
 
   @prospects.note_refused(car)
   target = @target else panic("a refusal follows a pick")
   @failed_attempts.increment(target)
+  prove @matches(after)
   if @failed_attempts.get(target) == @attempts { @set_aside(target, :given_up) }
 }
 
@@ -126,6 +186,8 @@ fn Picker.draw_budget(edit self) -> Int {
 }
 
 fn Picker.find_car(edit self, target: Pair, refused: Set<Car>) -> Outcome {
+  claim is_answer(result, @available, target, refused)
+
   var budget = @draw_budget()
   outcome = @search(target, refused, edit budget)
   @dead_ends.reserve += budget
@@ -133,6 +195,8 @@ fn Picker.find_car(edit self, target: Pair, refused: Set<Car>) -> Outcome {
 }
 
 fn Picker.search(edit self, target: Pair, refused: Set<Car>, edit budget: Int) -> Outcome {
+  claim is_answer(result, @available, target, refused)
+
   @available.find_car(target, refused, edit budget, (chosen, option) => {
     Worth { gain, risk } = @prospects.worth_of_option(option, chosen)
     (F64(gain) + 1.0 + @rng.float()) * chance_of_supply(risk)
@@ -141,6 +205,9 @@ fn Picker.search(edit self, target: Pair, refused: Set<Car>, edit budget: Int) -
 
 // `first` is a car that has the target. This looks for a better one, but doesn't search hard.
 fn Picker.best_car(edit self, take first: Car, target: Pair, refused: Set<Car>) -> Car {
+  proved require contains(first, target)
+  claim contains(result, target)
+
   var cars: List<Car> = [first]
   for _ in 1..@candidates {
     var budget = @dead_ends.per_search
@@ -154,6 +221,8 @@ fn Picker.best_car(edit self, take first: Car, target: Pair, refused: Set<Car>) 
 
 // Swaps each option outside the target for the best one that fits with the rest of the car.
 fn Picker.polish(edit self, edit car: Car, target: Pair, refused: Set<Car>) {
+  claim if contains(old car, target) { contains(car, target) }
+
   var worth = @prospects.worth_of_car(car)
   for _ in 0..polishing_rounds {
     for category in 0..car.size {
@@ -173,6 +242,9 @@ fn Picker.polish(edit self, edit car: Car, target: Pair, refused: Set<Car>) {
 
 // Tells whether the plan alone rules the pair out, or it takes the refusals too.
 fn Picker.explain_no_car(edit self, target: Pair, ledger: Ledger) -> Reason {
+  proved require @matches(ledger) and is_answer(:no_car, @available, target, ledger.refused)
+  claim result != :untried and explains(result, target, ledger, @attempts)
+
   if ledger.refused.is_empty() { return :impossible }
 
   var budget = @draw_budget()

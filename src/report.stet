@@ -2,7 +2,7 @@
 // is sent without a proof that it is.
 import ./call { Call, Gap }
 import ./ledger { Ledger, is_covered, is_worth_asking }
-import ./plan { are_called, counts, wants }
+import ./plan { Pair, are_called, counts, wants }
 import ./wire { FromServer }
 
 pub spec fn is_true(message: FromServer, call: Call) -> Bool {
@@ -15,8 +15,8 @@ pub spec fn is_true(message: FromServer, call: Call) -> Bool {
       and question.id == call.answers() + 1
       and counts(question.covered, pair => is_covered(ledger.accepted, pair))
     :test(test) => any car in ledger.accepted { are_called(ledger.plan, car, test.car) }
-    :gap(gap) => any pair in ledger.missing {
-      are_called(ledger.plan, [pair.low, pair.high], gap.pair)
+    :gap(gap) => any pair: Pair {
+      call.has_gap(pair, gap.reason) and are_called(ledger.plan, [pair.low, pair.high], gap.pair)
     }
     :done(summary) => call.ending == summary.ending
       and summary.tests == ledger.accepted.size
@@ -70,7 +70,7 @@ pub fn test_at(call: Call, at: Size) -> FromServer {
 }
 
 pub fn gap(call: Call, gap: Gap) -> FromServer {
-  proved require call.ledger.missing.has(gap.pair)
+  proved require call.has_gap(gap.pair, gap.reason)
   claim is_true(result, call)
 
   pair = call.ledger.plan.name_options([gap.pair.low, gap.pair.high])

@@ -126,6 +126,16 @@ pub fn Space.options_that_fit(self, category: Size, others: [Option]) -> List<Op
 
 pub type Outcome = found(Car) | no_car | undecided
 
+pub spec fn is_answer(outcome: Outcome, space: Space, pair: Pair, refused: Set<Car>) -> Bool {
+  match outcome {
+    :found(car) => space.allows(car) and contains(car, pair) and not refused.has(car)
+    :no_car => every car: Car {
+      if space.allows(car) and contains(car, pair) { refused.has(car) }
+    }
+    :undecided => true
+  }
+}
+
 // Looks for a car that has the pair and isn't among `refused`. Each dead end uses up one of
 // `budget`. It first tries the options that `rank` puts highest, given those chosen so far.
 pub fn Space.find_car(
@@ -135,15 +145,7 @@ pub fn Space.find_car(
   edit budget: Int,
   rank: fn([Option], Option) -> F64,
 ) -> Outcome {
-  claim if result is :found(car) {
-    @allows(car) and contains(car, pair) and not refused.has(car)
-  }
-
-  claim if result is :no_car {
-    every car: Car {
-      if @allows(car) and contains(car, pair) { refused.has(car) }
-    }
-  }
+  claim is_answer(result, self, pair, refused)
 
   if not @partners[pair.low].has(pair.high) { return :no_car }
 

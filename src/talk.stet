@@ -39,7 +39,9 @@ fn run_call(edit connection: Connection) {
 fn serve(edit connection: Connection, start: wire.Start) {
   // Whatever is sent is about the plan that was submitted, and its update was free.
   claim before send(_, call, _) {
-    has_catalog(call.ledger.plan, start.options) and has_pairings(call.ledger.plan, start.forbidden)
+    has_catalog(call.ledger.plan, start.options)
+      and has_pairings(call.ledger.plan, start.forbidden)
+      and call.attempts() == start.attempts
   }
 
   claim before send(_, _, _) {
