@@ -3,7 +3,7 @@ import net
 import tasks
 import server/listener { Connection }
 import ./call { Call }
-import ./plan { Invalid, Option, Plan, are_called, has_catalog, has_pairings, obeys }
+import ./plan { Invalid, Option, Plan, are_called, has_catalog, has_pairings, is_called, obeys }
 import ./report
 import ./updates
 import ./wire
@@ -47,6 +47,10 @@ fn serve(edit connection: Connection, start: wire.Start) {
   claim before send(_, _, _) {
     any updates.hold(update) returned held { update == start.update and held is not none }
   }
+
+  // A call keeps one record from start to end, and is reported unless it's cut off.
+  claim Call.new.calls.size <= 1
+  claim if succeeds { send_report returned _ or updates.hold returned none }
 
   // Rule 1, with nothing in it but what the caller wrote and what the caller reads.
   claim before send(_, _, message) {
@@ -106,6 +110,22 @@ fn apply_answer(edit call: Call, answer: wire.FromCaller) {
       and call.ledger.accepted == old call.ledger.accepted + [car]
   } else {
     call.ledger.accepted == old call.ledger.accepted
+  }
+
+  // A fair refusal or a stop is never turned down.
+  claim if answer is :refuse(refusal)
+      and refusal.id == asked
+      and refusal.lacking.size <= 2
+      and old call.proposal is some(car) {
+    succeeds == every category, name in refusal.lacking {
+      any option in car { is_called(call.ledger.plan, option, category, name) }
+    }
+  }
+
+  claim if answer is :stop {
+    succeeds and call.ending == :stopped
+  } else {
+    call.ending == old call.ending
   }
 
   // A refusal rules out the proposal and the cars that have what it names, and nothing else does.
