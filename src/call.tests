@@ -1,5 +1,5 @@
 import random
-import ./helpers { World, has_both, pigeonhole_plan, plan_of, random_world }
+import ./helpers { Model, has_both, pigeonhole_plan, plan_of, random_world }
 import ./picker { DeadEnds }
 
 // Runs the call until it has a proposal, or returns none if it finishes first.
@@ -18,49 +18,6 @@ fn run(take call: Call, can_supply: fn([Int]) -> Bool) -> Call {
   }
 
   call
-}
-
-// What a caller has seen, and what it can work out from that by listing every car.
-type Model {
-  world: World,
-  attempts: Attempts,
-  may_be_undecided: Bool,
-  accepted: List<List<Int>> = [],
-  refused: List<List<Int>> = [],
-  lacking: List<List<Int>> = [],
-}
-
-fn Model.is_ruled_out(self, car: List<Int>) -> Bool {
-  @refused.has(car) or @lacking.any(options => options.all(option => car.has(option)))
-}
-
-fn Model.missing(self) -> List<(Int, Int)> {
-  @world.pairs().filter(pair => not @accepted.any(car => has_both(car, pair)))
-}
-
-fn Model.check_proposal(self, car: List<Int>) {
-  expect @world.cars().has(car)
-  expect not @is_ruled_out(car)
-  expect @missing().any(pair => has_both(car, pair))
-}
-
-fn Model.check_counts(self, call: Call) {
-  expect call.ledger.total() == @world.pairs().size
-  expect call.ledger.covered.size == @world.pairs().size - @missing().size
-}
-
-fn Model.check_gaps(self, gaps: [Gap]) {
-  expect gaps.map(gap => (Int(gap.pair.low), Int(gap.pair.high))) == @missing().sorted()
-  for Gap { pair, reason } in gaps {
-    cars = @world.cars().filter(car => has_both(car, (pair.low, pair.high)))
-    match reason {
-      :impossible => expect cars.is_empty()
-      :unavailable => expect not cars.is_empty() and cars.all(car => @is_ruled_out(car))
-      :given_up => expect cars.count(car => @refused.has(car)) >= @attempts
-      :undecided => expect @may_be_undecided
-      :untried => panic("a call that ran to its end can't leave a pair untried")
-    }
-  }
 }
 
 fn Call.with_dead_ends(plan: Plan, attempts: Attempts, dead_ends: DeadEnds) -> Call {
@@ -99,10 +56,10 @@ fn check_random_call(seed: u64, dead_ends: DeadEnds, may_be_undecided: Bool) {
       model.accepted.push(car)
     }
 
-    model.check_counts(call)
+    model.check_counts(call.ledger.total(), call.ledger.covered.size)
   }
 
-  model.check_gaps(call.gaps())
+  model.check_gaps(call.gaps().map(gap => ((Int(gap.pair.low), Int(gap.pair.high)), gap.reason)))
 }
 
 test "a plan in which everything is forbidden has nothing to cover" {

@@ -1,4 +1,5 @@
 import random
+import ./picker { Reason }
 import ./plan { Name, Named, Plan }
 
 // Makes a plan with this many options in each category. Each is named by its number in the plan,
@@ -68,3 +69,46 @@ pub fn World.cars(self) -> List<List<Int>> {
 }
 
 pub fn has_both(car: [Int], pair: (Int, Int)) -> Bool { car.has(pair.0) and car.has(pair.1) }
+
+// What a caller has seen, and what it can work out from that by listing every car.
+pub data Model {
+  world: World,
+  attempts: Int,
+  may_be_undecided: Bool,
+  accepted: List<List<Int>> = [],
+  refused: List<List<Int>> = [],
+  lacking: List<List<Int>> = [],
+}
+
+fn Model.is_ruled_out(self, car: List<Int>) -> Bool {
+  @refused.has(car) or @lacking.any(options => options.all(option => car.has(option)))
+}
+
+pub fn Model.missing(self) -> List<(Int, Int)> {
+  @world.pairs().filter(pair => not @accepted.any(car => has_both(car, pair)))
+}
+
+pub fn Model.check_proposal(self, car: List<Int>) {
+  expect @world.cars().has(car)
+  expect not @is_ruled_out(car)
+  expect @missing().any(pair => has_both(car, pair))
+}
+
+pub fn Model.check_counts(self, total: Int, covered: Int) {
+  expect total == @world.pairs().size
+  expect covered == @world.pairs().size - @missing().size
+}
+
+pub fn Model.check_gaps(self, gaps: [((Int, Int), Reason)]) {
+  expect gaps.map(gap => gap.0) == @missing().sorted()
+  for (pair, reason) in gaps {
+    cars = @world.cars().filter(car => has_both(car, pair))
+    match reason {
+      :impossible => expect cars.is_empty()
+      :unavailable => expect not cars.is_empty() and cars.all(car => @is_ruled_out(car))
+      :given_up => expect cars.count(car => @refused.has(car)) >= @attempts
+      :undecided => expect @may_be_undecided
+      :untried => panic("a call that ran to its end can't leave a pair untried")
+    }
+  }
+}

@@ -1,7 +1,10 @@
 // These tests run the real main on a simulated network and clock.
 import json
+import random
 import tasks
 import server/scenarios { checkpoint, close, send_sigterm, wait, write_bytes }
+import ./helpers { Model, World, random_world }
+import ./picker { Reason }
 
 fn with_server(scenario: fn()) {
   scenarios.run(main, settings: ["--listen", "127.0.0.1:8090"], scenario)
@@ -73,6 +76,9 @@ test "a bad answer changes nothing, and the question stands" with scenarios {
     `{"type":"accept"}`,
     `{"type":"refuse","id":2,"lacking":{"engine":"steam"}}`,
     `{"type":"refuse","id":2,"lacking":{"engine":"ev"}}`,
+    `{"type":"refuse","id":2,"lacking":{"engine":"v8","engine":"v8"}}`,
+    `{"type":"refuse","id":2,"type":"accept"}`,
+    `{"type":"accept","id":2,"lacking":{"engine":"v8"}}`,
     small_start(),
   )
   with_server(() => {
@@ -176,6 +182,16 @@ test "an update is free again however its call ends" with scenarios {
   })
 }
 
+test "a caller has a minute to start" with scenarios {
+  with_server(() => {
+    expect receive("a") == [] and receive("b") == []
+    wait(55s)
+    expect send("a", small_start())[0] == `{"type":"started","update":"ota-1","total":3}`
+    wait(5s)
+    expect fatal_error(receive("b")) == "timed_out"
+  })
+}
+
 test "a caller has 15 minutes for each answer" with scenarios {
   with_server(() => {
     _ = send("a", small_start())
@@ -206,6 +222,10 @@ test "a bad first line gets an error, and closes the connection" with scenarios 
     small_start().replace("forbidden", "forbiden"),
     small_start().replace(`"region":[`, `"engine":[`),
     small_start().replace(`"region":"EU"`, `"region":"Mars"`),
+    small_start().replace(`"ev"`, "\"{"e".repeat(101)}\""),
+    // If a repeated field replaced the first, each of these would lose a forbidden pairing.
+    small_start().replace(`}]}`, `}],"forbidden":[]}`),
+    small_start().replace(`"region":"EU"`, `"region":"EU","region":"US"`),
   )
   with_server(() => { expect fatal_error(send("a", line)) == "invalid" })
 }
@@ -213,5 +233,110 @@ test "a bad first line gets an error, and closes the connection" with scenarios 
 test "a line that's too long gets an error" with scenarios {
   with_server(() => {
     expect fatal_error(send("a", " ".repeat((1 << 20) + 1))) == "too_long"
+  })
+}
+
+// The proofs stop at the JSON, so these are names that it could mangle or mix up.
+const awkward_names: List<Text> = [
+  "a",
+  "A",
+  "a ",
+  "type",
+  "null",
+  "\"\\",
+  "\n",
+  "\u{e9}",
+  "e\u{301}",
+  "\u{1f697}".repeat(25),
+]
+
+// A category's name and an option's name for each of a world's options.
+type Names { options: List<(Text, Text)> }
+
+fn Names.new(world: World, edit rng: random.Rng) -> Names {
+  var options = List<(Text, Text)>()
+  for at, category in rng.sample(awkward_names, world.sizes.size) {
+    for name in rng.sample(awkward_names, world.sizes[at]) { options.push((category, name)) }
+  }
+
+  Names { options }
+}
+
+fn Names.write(self, options: [Int]) -> Text { json.encode(Map.of(options, at => @options[at])) }
+
+fn Names.read(self, line: Str, member: Str) -> List<Int> {
+  json.parse(line).at(member).decode<Map<Text, Text>>().map((category, name) => {
+    @options.find((category, name)) else panic("a name wasn't submitted")
+  })
+}
+
+fn Names.start(self, update: Str, model: Model, edit rng: random.Rng) -> Text {
+  var catalog = Map<Text, List<Text>>()
+  for (category, name) in @options { catalog.get_or_insert(category, []).push(name) }
+  forbidden =
+    model.world.forbidden.map(((a, b)) => @write(if rng.chance(0.5) { [a, b] } else { [b, a] }))
+  "\{\"type\":\"start\",\"update\":\"{update}\",\"attempts\":{model.attempts},"
+    + "\"options\":{json.encode(catalog)},\"forbidden\":[{forbidden.join(",")}]}"
+}
+
+// Runs a call with random answers, and checks every line against the model.
+fn check_random_call(update: Str, seed: u64) {
+  var rng = random.new(seed)
+  var model = Model {
+    world: random_world(edit rng),
+    attempts: rng.between(1, 4),
+    may_be_undecided: false,
+  }
+
+  names = Names(model.world, edit rng)
+  opening = send(update, names.start(update, model, edit rng))
+  total = json.parse(opening[0]).at("total").int()
+
+  var lines = copy opening[1..]
+  while lines is [question] {
+    car = names.read(question, "car")
+    id = json.parse(question).at("id").int()
+    model.check_proposal(car)
+    model.check_counts(total, json.parse(question).at("covered").int())
+    if rng.chance(0.6) {
+      model.accepted.push(car)
+      lines = send(update, accept(id))
+    } else {
+      lacking = rng.sample(car, if rng.chance(0.3) { rng.between(1, 2) } else { 0 })
+      model.refused.push(car)
+      if not lacking.is_empty() { model.lacking.push(lacking) }
+      lines = send(update, refuse(id).replace("}", ",\"lacking\":{names.write(lacking)}}"))
+    }
+  }
+
+  check_report(lines, model, names)
+}
+
+fn check_report(lines: [Text], model: Model, names: Names) {
+  tests = model.accepted.size
+  gaps = model.missing().size
+  total = model.world.pairs().size
+  expect lines[..tests].map(line => names.read(line, "car")) == model.accepted
+  model.check_gaps(lines[tests..tests + gaps].map(line => {
+    [low, high] = names.read(line, "pair") else panic("a gap should name two options")
+    (
+      (low, high),
+      Reason.from_name(json.parse(line).at("reason").text()) else panic("no such reason"),
+    )
+  }))
+
+  expect lines[tests + gaps..] == [
+    "\{\"type\":\"done\",\"ending\":\"finished\",\"tests\":{tests},\"refused\":{model.refused.size},"
+      + "\"covered\":{total - gaps},\"gaps\":{gaps},\"total\":{total}}",
+    "(closed)",
+  ]
+}
+
+test "calls with awkward names, side by side, each agree with the model" (seeds: [u64; 3])
+    with scenarios {
+  set_time_limit(120s)
+
+  with_server(() => {
+    _ = tasks.map_index(3, i => check_random_call("ota-{i}", seeds[i]))
   })
 }
