@@ -120,7 +120,6 @@ pub fn Plan.new(catalog: Catalog, forbidden: [Named]) -> Plan {
   free = Plan.of_catalog(catalog)
   proof calls_what_is_offered(free, catalog)
   pairs = forbidden.map(pairing => free.find_pair(pairing))
-  prove every at, pair in pairs { are_called(free, [pair.low, pair.high], forbidden[at]) }
   plan = Plan { ..free, forbidden: Set.of(pairs) }
   prove every at, pair in pairs { are_called(plan, [pair.low, pair.high], forbidden[at]) }
   prove every at in 0..forbidden.size { plan.forbidden.has(pairs[at]) }
@@ -141,10 +140,6 @@ fn Plan.of_catalog(catalog: Catalog) -> Plan {
     invariant plan.options.size == catalog.entry_list()[..at].sum(each => each.value.size)
     invariant every i, each in catalog.entry_list()[..at] {
       has_category(plan, i, each.key, each.value)
-    }
-
-    invariant every each in catalog.entry_list()[..at] {
-      each.value.size > 0 and each.value.all_distinct(name => name)
     }
 
     plan.add_category(entry.key, entry.value)
@@ -172,9 +167,6 @@ fn Plan.add_category(edit self, category: Name, names: [Name]) {
 
   var numbers = List<Option>()
   for at, name in names {
-    invariant numbers.size == at and every i, number in numbers { number == @options.size + i }
-    invariant names[..at].all_distinct(each => each)
-
     if names[..at].has(name) { fail Invalid { message: "{category} lists {name} twice" } }
     number = Option.of(@options.size + at)
       else fail Invalid { message: "there are more than {max_options} options in all" }

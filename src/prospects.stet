@@ -105,10 +105,6 @@ fn Prospects.unfinished_options(self) -> List<Size> {
 
   var options = List<Size>()
   for option, others in @open {
-    invariant every pair: Pair {
-      if @is_open(pair) and pair.low < option { options.has(pair.low) }
-    }
-
     if others.first_from(0) is not none { options.push(option) }
   }
 

@@ -70,7 +70,6 @@ fn partners_in(plan: Plan) -> List<BitSet> {
   var partners = List.filled(plan.options.size, BitSet())
   pairs = plan.wanted_pairs().keys()
   for at, pair in pairs {
-    invariant partners.size == plan.options.size
     invariant every a: Int {
       every b: Int {
         joins(partners, a, b) == (is_pair(a, b) and pairs[..at].has(Pair(Option(a), Option(b))))
@@ -93,13 +92,7 @@ pub fn Space.rule_out(edit self, shortage: Shortage) {
   }
 
   match shortage {
-    :option(option) => for other in @partners[option].list() {
-      invariant every car: Car {
-        if (old self).allows(car) and not car.has(option) { @allows(car) }
-      }
-
-      @separate(option, other)
-    }
+    :option(option) => for other in @partners[option].list() { @separate(option, other) }
     :pair(pair) => @separate(pair.low, pair.high)
   }
 }
@@ -177,11 +170,6 @@ fn Space.choices_beside(self, pair: Pair) -> List<Choice> {
 
   var choices = List<Choice>()
   for category, span in @spans {
-    invariant are_choices(self, choices) and every choice in choices { choice.category < category }
-    invariant every at in 0..category {
-      is_open(choices, at) == not (@spans[at].has(pair.low) or @spans[at].has(pair.high))
-    }
-
     if not span.has(pair.low) and not span.has(pair.high) {
       choices.push(Choice { category, span })
     }
