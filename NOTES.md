@@ -9,12 +9,16 @@
   the gap then says that the server gave up, and not that no car exists.
 - **Do forbidden pairings count as gaps?** We take it that they don't, since nobody wants them
   tested. A pair that isn't forbidden, but fits in no permitted car, does count, and is a gap.
+- **What's the reason for a gap if the refusals leave no car, but the plan is too hard to tell
+  whether it ever had one?** We say `undecided`. `unavailable` would send the engineer looking for a
+  car that may not exist.
 
 ## Rules that must always hold
 1. I'm never asked for a car that contains a pairing that I forbade.
 2. Every car that I accept covers at least one pair that no earlier accepted car covered.
 3. The coverage counts are exact, and only the cars that I accepted count.
-4. Once I've refused a car, I'm never asked for it again in that call.
+4. Once I've refused a car, I'm never asked for it again in that call, nor for any car with an
+   option or a pair that I said I lack.
 5. Every pair that I didn't forbid ends up either in a listed test or in a listed gap, and the
    gap's reason is true.
 6. Another engineer's call never changes mine.

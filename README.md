@@ -53,19 +53,38 @@ refusals in a call, a minute to start, and 15 minutes for each answer. With 64 c
 options, it covers the 129,024 pairs with about 175 cars, in about a second.
 
 ## What's proved and what's tested
-**Proved,** of the record that's kept for each call:
-- The pairs that count as covered are exactly those in accepted cars, and the gaps are exactly the
-  other pairs that have to be tested.
-- Each accepted car has no forbidden pairing, and covers a pair that no earlier one did.
-- A refusal is never forgotten, and adds nothing to the coverage.
+The proofs run from your message, once its JSON has been read, to each reply before it's written as
+JSON. They say what's true of a reply that's sent, and not that one always comes.
+
+**Proved,** for every plan and whatever you answer:
+- **Your plan.** It's rejected just when its options or pairings make no sense or are over the
+  limits. Otherwise the call has exactly your options and your forbidden pairings, and each car and
+  pair is sent under the names that you gave.
+- **Your answers.** A car joins the list just when you accept its question. A refusal rules out that
+  car and those that have what it names as `lacking`, and no others, for the rest of the call. A
+  fair answer is never turned down, and an `invalid` one changes nothing.
+- **The numbers.** `total`, `covered` in each question and the counts in `done` are exact, and only
+  accepted cars count as coverage.
+- **The report.** It lists each accepted car in order, and then each pair that's still missing,
+  once. If the call `finished`, no gap is `untried`.
+- **The reasons.** No permitted car has an `impossible` pair. Some have an `unavailable` one, and
+  your refusals rule them all out. You refused at least `attempts` cars that had a `given_up` one.
+- **Other calls.** A call only starts once it holds its update, which it can't while that's held.
+  Holding or releasing one update leaves the others as they were.
 
 **Checked on every proposal,** by a check that's proved to be right and that no proposal can skip:
-the car has one option from each category, has no forbidden pairing, covers a new pair, and hasn't
-been refused. The search that suggests it is only tested. If it ever suggested a bad car, the
-connection would be dropped and the car wouldn't be sent.
+the car has one option from each category, has no forbidden pairing, covers a new pair, hasn't been
+refused, and has nothing that you said you lack. Choosing the pair to aim at and improving the car
+are only tested. If they ever gave a bad car, the connection would be dropped and the car wouldn't
+be sent.
 
-**Only tested:** turning your names into options and back, and the rest of the protocol; that a call
-ends; that gaps' reasons are true and `lacking` is obeyed (against a model that lists every car);
-and that calls don't affect each other. The list's length and the guesses about unexplained
-refusals are heuristics, so the list isn't always the shortest, and a pair may be given up although
-some car could have covered it.
+**Only tested,** mostly against a model that lists every car:
+- Reading and writing the JSON, errors, time limits, the other size limits and shutting down.
+- That a call ends, and keeps its update until then and no longer.
+- That a pair is only `undecided` when a search ran out of budget, and that the refusals behind
+  `given_up` were unexplained ones of cars aimed at that pair.
+- That calls which run side by side get the replies that they'd get alone. They do share the
+  machine, so one can slow another. Nothing tests the `full` error.
+
+The list's length and the guesses about unexplained refusals are heuristics, so the list isn't
+always the shortest, and a pair may be given up although some car could have covered it.

@@ -119,6 +119,7 @@ pub fn Space.options_that_fit(self, category: Size, others: [Option]) -> List<Op
 
 pub type Outcome = found(Car) | no_car | undecided
 
+// A car that's found is a right one, and `no_car` is true. Giving up promises nothing.
 pub spec fn is_answer(outcome: Outcome, space: Space, pair: Pair, refused: Set<Car>) -> Bool {
   match outcome {
     :found(car) => space.allows(car) and contains(car, pair) and not refused.has(car)
