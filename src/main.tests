@@ -1,7 +1,9 @@
 // These tests run the real main on a simulated network and clock.
 import json
+import net
 import random
 import tasks
+import server/listener
 import server/scenarios { checkpoint, close, send_sigterm, wait, write_bytes }
 import ./helpers { Model, World, random_world }
 import ./picker { Reason }
@@ -199,6 +201,27 @@ test "a caller has 15 minutes for each answer" with scenarios {
     expect field(send("a", accept(1)), "id") == "2"
     wait(15m)
     expect fatal_error(receive("a")) == "timed_out"
+  })
+}
+
+// Starts a call whose report is more than the network holds unread. Unlike `send`, this leaves the
+// reading to the test.
+fn start_long_call(update: Str) -> listener.Connection {
+  names = json.encode(List.filled_by(30, i => i.zero_pad(100)))
+  var connection = listener.wrap_outgoing(net.connect("127.0.0.1", 8090).into_id(), 1s)
+  connection.send(
+    "\{\"type\":\"start\",\"update\":\"{update}\",\"options\":\{\"a\":{names},\"b\":{names}}}\n"
+  )
+  connection
+}
+
+test "a caller who is slow to read a long report still gets it" with scenarios {
+  with_server(() => {
+    var connection = start_long_call("ota-1")
+    connection.send("\{\"type\":\"stop\"}\n")
+    wait(2m)
+    lines = List.filled_by(903, _ => connection.read_line(1000).utf8_lossy())
+    expect field(lines[902..], "gaps") == "900"
   })
 }
 
