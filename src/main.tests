@@ -225,6 +225,38 @@ test "a caller who is slow to read a long report still gets it" with scenarios {
   })
 }
 
+type Pause = Int where 0 <= it < 15 * 60  // in seconds
+
+// Accepts three cars and stops, and returns the replies. It pauses once, after `before` of them.
+fn replies_with_pause(update: Str, before: Int, pause: Duration) -> List<Text> {
+  var connection = start_long_call(update)
+  var lines = List<Text>()
+  loop {
+    lines.push(connection.read_line(1000).utf8_lossy())
+    if lines.size == before { wait(pause) }
+
+    message = json.parse(lines[lines.size - 1])
+    if message.at("type").text() == "done" { return lines }
+    if message.at("type").text() == "ask" {
+      id = message.at("id").int()
+      answer = if id <= 3 { accept(id) } else { `{"type":"stop"}` }
+      connection.send("{answer}\n")
+    }
+  }
+}
+
+test "a pause of under 15 minutes changes nothing, wherever it comes" (pause: Pause)
+    with scenarios {
+  set_time_limit(120s)
+
+  // After `started`, a question, the last question, a test, an early gap and a late one.
+  before = each(1, 2, 5, 6, 100, 900)
+  with_server(() => {
+    expect replies_with_pause("ota-1", before, Duration.from_seconds(pause))
+      == replies_with_pause("ota-1", before, 0s)
+  })
+}
+
 test "a shutdown doesn't wait for an answer" with scenarios {
   with_server(() => {
     _ = send("a", small_start())
