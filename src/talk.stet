@@ -8,8 +8,9 @@ import ./report
 import ./updates
 import ./wire
 
-// Somebody may have to go and look for the car.
-const answer_timeout = 15m
+// How long a caller may pause during a call, whether it owes an answer or is reading the report.
+// Somebody may have to go and look for a car.
+const max_pause = 15m
 
 pub const options: listener.Options = listener.Options {
   shutdown_timeout: 4s,
@@ -63,7 +64,8 @@ fn serve(edit connection: Connection, start: wire.Start) {
   var call = Call(Plan(start.options, start.forbidden), start.attempts)
   send(edit connection, call, report.started(call, start.update))
   connection.flush()
-  connection.idle_timeout = answer_timeout
+  connection.idle_timeout = max_pause
+  connection.write_timeout = max_pause
   pick_cars(edit connection, edit call)
 
   // This comes before the report, so a caller who has read that can call again at once.
