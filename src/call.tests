@@ -72,6 +72,18 @@ test "a plan that's hard to solve, but not too hard, is shown to be impossible" 
   expect call.gaps().size == 300 and call.gaps().all(gap => gap.reason == :impossible)
 }
 
+// Forbids every pairing between two categories of `size` options, which start at option `first`.
+fn clash(first: Int, size: Int) -> List<(Int, Int)> {
+  List.filled_by(size * size, i => (first + i / size, first + size + i % size))
+}
+
+test "a plain clash between two categories isn't called undecided in a large plan" {
+  set_time_limit(120s)
+
+  call = run(Call(plan_of([8, 8] + List.filled(62, 4), clash(0, 8))), _ => panic("there's no car"))
+  expect call.gaps().count(gap => gap.reason != :impossible) == 0
+}
+
 test "a refusal isn't blamed for a pair that the plan may rule out by itself" {
   // No car has the pair (0, 2), since it leaves only options that clash in the last two categories.
   plan = plan_of([2, 1, 2, 2], forbidden: [(0, 3), (0, 5), (4, 6)])
