@@ -1,5 +1,5 @@
 import random
-import ./helpers { has_both, pigeonhole_plan, plan_of, random_world }
+import ./helpers { World, has_both, pigeonhole_plan, plan_of, random_world }
 
 fn find(plan: Plan, pair: Pair, max_dead_ends: Int) -> Outcome {
   var budget = max_dead_ends
@@ -48,6 +48,33 @@ test "a clash is found quickly behind 50 unrelated categories" {
   }
 
   expect find(plan_of(List.filled(50, 2) + [5, 5], forbidden), Pair(0, 2), 500) == :no_car
+}
+
+// Two of its categories have few pairs left, or none, and the rest have most of theirs.
+fn random_tangle(edit rng: random.Rng) -> World {
+  sizes = List.filled_by(rng.between(4, 5), _ => rng.between(3, 5))
+  tight_share = min(0.7 + rng.float() * 0.4, 1.0)
+  other_share = rng.float() * 0.2
+  forbidden = World { sizes, forbidden: [] }.pairs().filter(((a, b)) => {
+    rng.chance(if a < sizes[0] and b < sizes[0] + sizes[1] { tight_share } else { other_share })
+  })
+
+  World { sizes, forbidden }
+}
+
+test "categories that no pairing mentions don't make a small tangle hard" (seed: u64) {
+  var rng = random.new(seed)
+  world = random_tangle(edit rng)
+  cars = world.cars()
+
+  unrelated = List.filled_by(59, _ => rng.between(2, 3))
+  space = Space(plan_of(world.sizes + unrelated, world.forbidden))
+  for (a, b) in world.pairs() {
+    var budget = 100  // what a search gets once the call's reserve is spent
+    outcome = space.find_car(Pair(Option(a), Option(b)), Set(), edit budget, (_, _) => rng.float())
+    expect outcome is not :undecided
+    expect (outcome is :found(_)) == cars.any(car => has_both(car, (a, b)))
+  }
 }
 
 test "a search that runs out of budget doesn't say that there's no car" {
