@@ -130,6 +130,12 @@ pub spec fn is_answer(outcome: Outcome, space: Space, pair: Pair, refused: Set<C
   }
 }
 
+// How many dead ends a search may meet before it starts afresh.
+const trial_dead_ends = 32
+
+// Dead ends point to a clash if they come from at most this many categories.
+const max_clash_size = 8
+
 // Looks for a car that has the pair and isn't among `refused`. Each dead end uses up one of
 // `budget`. It first tries the options that `rank` puts highest, given those chosen so far.
 pub fn Space.find_car(
@@ -143,12 +149,40 @@ pub fn Space.find_car(
 
   if not @partners[pair.low].has(pair.high) { return :no_car }
 
+  // Backtracking finds a clash again for each unrelated choice that came before it. A fresh start
+  // begins with the categories that were to blame, and finds it just once.
+  var blame = List.filled(@spans.size, 0), trial = min(trial_dead_ends, budget)
+  budget -= trial
+  outcome = @backtrack(pair, refused, edit trial, edit blame, rank)
+  budget += trial
+  if outcome is not :undecided { return outcome }
+
+  // If the plan is tangled all over, so small a sample would only mislead the fresh start.
+  if blame.count(dead_ends => dead_ends > 0) > max_clash_size {
+    blame = List.filled(@spans.size, 0)
+  }
+
+  @backtrack(pair, refused, edit budget, edit blame, rank)
+}
+
+fn Space.backtrack(
+  self,
+  pair: Pair,
+  refused: Set<Car>,
+  edit budget: Int,
+  edit blame: List<Int>,
+  rank: fn([Option], Option) -> F64,
+) -> Outcome {
+  proved require joins(@partners, pair.low, pair.high)
+  claim is_answer(result, self, pair, refused)
+
   var car = List.filled(@spans.size, pair.low)
   car[@categories[pair.high]] = pair.high
   var search = Search {
     space: self,
     refused,
     budget,
+    blame,
     chosen: [pair.low, pair.high],
     car,
     remaining: @choices_beside(pair),
@@ -160,6 +194,7 @@ pub fn Space.find_car(
     and search.car[@categories[pair.high]] == pair.high
   outcome = search.complete(@narrow(@partners[pair.low], pair.high), rank)
   budget = search.budget
+  blame = search.blame
   outcome
 }
 
@@ -191,13 +226,14 @@ fn Space.narrow(self, take candidates: BitSet, option: Option) -> BitSet {
   candidates
 }
 
-// A category to choose from, and the number of dead ends that it has had a part in.
-data Choice { category: Size, span: Span, dead_ends: Int = 0 }
+// A category to choose from.
+data Choice { category: Size, span: Span }
 
 type Search {
   space: read Space,
   refused: read Set<Car>,
   budget: Int,
+  blame: List<Int>,      // for each category, how many dead ends it has had a part in
   chosen: List<Option>,  // in the order that they were chosen
   car: Car,              // the same by category, with any option at all in a category that remains
   remaining: List<Choice>,
@@ -263,12 +299,11 @@ fn Search.complete(edit self, candidates: BitSet, rank: fn([Option], Option) -> 
   }
 
   proof has_a_candidate(@space, @car, @remaining, candidates, @remaining[at])
-  var choice = @remaining.swap_remove(at)
-  spec category = choice.category
+  choice = @remaining.swap_remove(at)
+  category = choice.category
   ranked = choice.ranked(candidates, option => rank(@chosen, option))
   for tried, (_, option) in ranked {
     invariant identical(@space, old @space) and identical(@refused, old @refused)
-    invariant choice.category == category and @space.spans.get(category) == choice.span
     invariant agrees(old @car, old @remaining, @car) and are_choices(@space, @remaining)
     invariant every other: Int {
       is_open(@remaining, other) == (is_open(old @remaining, other) and other != category)
@@ -283,7 +318,7 @@ fn Search.complete(edit self, candidates: BitSet, rank: fn([Option], Option) -> 
     }
 
     narrowed = @space.narrow(copy candidates, option)
-    @car[choice.category] = option
+    @car[category] = option
     prove is_on_track(@space, @car, @remaining, narrowed)
     prove every car: Car {
       if agrees(old @car, old @remaining, car) and car[category] == option {
@@ -296,8 +331,8 @@ fn Search.complete(edit self, candidates: BitSet, rank: fn([Option], Option) -> 
       proof has_a_candidate(@space, @car, @remaining, narrowed, @remaining[emptied])
       prove every car: Car { not (@space.allows(car) and agrees(@car, @remaining, car)) }
       @budget -= 1
-      choice.dead_ends += 1
-      @remaining[emptied].dead_ends += 1
+      @blame[category] += 1
+      @blame[@remaining[emptied].category] += 1
       continue
     }
 
@@ -348,7 +383,7 @@ fn Choice.is_emptied(self, candidates: BitSet) -> Bool {
 // Prefers a category that has few candidates and many dead ends. Without the dead ends, a clash
 // between two categories would be found again for each combination of the unrelated ones.
 fn Search.tightest_choice(self, candidates: BitSet) -> Int? {
-  @remaining.find_min_by(choice => F64(choice.count(candidates)) / F64(1 + choice.dead_ends))
+  @remaining.find_min_by(choice => F64(choice.count(candidates)) / F64(1 + @blame[choice.category]))
 }
 
 fn Choice.count(self, candidates: BitSet) -> Int { candidates.count_in(@span.from, @span.to) }
