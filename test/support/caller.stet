@@ -13,6 +13,7 @@ data Start {
   update: Text,
   options: Map<Text, List<Text>>,
   forbidden: List<Named>,
+  attempts: Int,
 }
 
 Start is Json { kind as "type" }
@@ -58,10 +59,10 @@ pub fn pigeonholes(categories: Int, size: Int) -> List<Named> {
 }
 
 // Categories and options are named by their positions.
-pub fn start_line(update: Str, sizes: [Int], forbidden: [Named]) -> Text {
+pub fn start_line(update: Str, sizes: [Int], forbidden: [Named], attempts: Int = 10) -> Text {
   var options = Map<Text, List<Text>>()
   for at, size in sizes { options["{at}"] = List.filled_by(size, i => "{i}") }
-  json.encode(Start { update, options, forbidden }) + "\n"
+  json.encode(Start { update, options, forbidden, attempts }) + "\n"
 }
 
 // A category and an option, and then a later category and an option.
@@ -92,10 +93,11 @@ pub fn call(
   sizes: [Int],
   forbidden: [Named],
   can_supply: fn([Int]) -> Bool,
+  attempts: Int = 10,
 ) -> Report {
   socket = net.connect("127.0.0.1", port)
   var connection = listener.wrap_outgoing(socket.id(), 120s)
-  connection.send(start_line(update, sizes, forbidden))
+  connection.send(start_line(update, sizes, forbidden, attempts))
 
   banned = Set.of(forbidden.map(named => to_pair(named)))
   total = (sizes.sum().pow(2) - sizes.sum(size => size * size)) / 2 - banned.size
