@@ -1,4 +1,4 @@
-// Takes a minute or two. PROGRAM is the built server, and PORT is a free port.
+// Takes up to a minute. PROGRAM is the built server, and PORT is a free port.
 import ../test/support/caller { call, check, with_server }
 
 // The caller lacks one option and doesn't say which, but wants every car tried before it's a gap.

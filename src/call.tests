@@ -127,6 +127,19 @@ test "a caller who refuses everything isn't asked for all 65,536 cars" {
   expect call.gaps().all(gap => gap.reason == :given_up)
 }
 
+test "a caller who allows enough attempts is asked for every car, down to the last" {
+  // This supplies just the last of the 512 cars that it's asked for, or none of them.
+  last = each(512, 513)
+  var asked = 0
+  call = run(Call(plan_of([2; 9]), attempts: 1000), _ => {
+    asked += 1
+    asked == last
+  })
+
+  expect asked == 512 and call.ledger.accepted.size == Int(last == 512)
+  expect call.gaps().all(gap => gap.reason == :unavailable)
+}
+
 // The caller can't supply the `hidden` pairs, or any pair with a `dead` option, and never says why.
 // Returns the gaps that are left although some car that it can supply has them.
 fn needless_gaps(dead: [Int], hidden: [(Int, Int)]) -> List<Gap> {

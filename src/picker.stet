@@ -40,6 +40,11 @@ pub const default_attempts = 10
 pub data DeadEnds { per_search: Int = 100, reserve: Int = 5_000_000 }
 const max_dead_ends = 50_000  // in one search
 
+// A search for a promising car gives up after this many refused ones. Refusals gather where the
+// promising cars are, so a few searches that start anywhere come before one that skips them all.
+const max_skips = 20
+const max_random_starts = 100
+
 // Each proposal is the best of several cars. A small plan can afford to compare more of them.
 fn candidates_for(plan: Plan) -> Int {
   (100_000 / (plan.options.size * plan.categories.size)).clamp(10, 50)
@@ -189,9 +194,27 @@ fn Picker.find_car(edit self, target: Pair, refused: Set<Car>) -> Outcome {
   claim is_answer(result, @available, target, refused)
 
   var budget = @draw_budget()
-  outcome = @search(target, refused, edit budget)
+  var outcome = @search(target, refused, edit budget)
+  if outcome is :undecided and budget > 0 {
+    outcome = @search_anywhere(target, refused, edit budget)
+  }
+
   @dead_ends.reserve += budget
   outcome
+}
+
+// Looks for any car that's left, promising or not. Only its last search draws on `budget`.
+fn Picker.search_anywhere(edit self, target: Pair, refused: Set<Car>, edit budget: Int) -> Outcome {
+  claim is_answer(result, @available, target, refused)
+
+  // More starts than this would cost more than skipping every refused car.
+  for _ in 0..min(refused.size / max_skips, max_random_starts) {
+    var share = @dead_ends.per_search
+    outcome = @available.find_car(target, refused, edit share, (_, _) => @rng.float(), max_skips)
+    if outcome is not :undecided { return outcome }
+  }
+
+  @available.find_car(target, refused, edit budget, (_, _) => @rng.float())
 }
 
 fn Picker.search(edit self, target: Pair, refused: Set<Car>, edit budget: Int) -> Outcome {
@@ -200,7 +223,7 @@ fn Picker.search(edit self, target: Pair, refused: Set<Car>, edit budget: Int) -
   @available.find_car(target, refused, edit budget, (chosen, option) => {
     Worth { gain, risk } = @prospects.worth_of_option(option, chosen)
     (F64(gain) + 1.0 + @rng.float()) * chance_of_supply(risk)
-  })
+  }, max_skips)
 }
 
 // `first` is a car that has the target. This looks for a better one, but doesn't search hard.

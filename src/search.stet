@@ -137,13 +137,15 @@ const trial_dead_ends = 32
 const max_clash_size = 8
 
 // Looks for a car that has the pair and isn't among `refused`. Each dead end uses up one of
-// `budget`. It first tries the options that `rank` puts highest, given those chosen so far.
+// `budget`. It first tries the options that `rank` puts highest, given those chosen so far. It also
+// gives up, even with budget left, if it comes to more than `max_skips` refused cars.
 pub fn Space.find_car(
   self,
   pair: Pair,
   refused: Set<Car>,
   edit budget: Int,
   rank: fn([Option], Option) -> F64,
+  max_skips: Int = Int.max_value(),
 ) -> Outcome {
   claim is_answer(result, self, pair, refused)
 
@@ -153,16 +155,16 @@ pub fn Space.find_car(
   // begins with the categories that were to blame, and finds it just once.
   var blame = List.filled(@spans.size, 0), trial = min(trial_dead_ends, budget)
   budget -= trial
-  outcome = @backtrack(pair, refused, edit trial, edit blame, rank)
+  outcome = @backtrack(pair, refused, edit trial, edit blame, rank, max_skips)
   budget += trial
-  if outcome is not :undecided { return outcome }
+  if outcome is not :undecided or trial > 0 { return outcome }  // It wasn't stopped by dead ends.
 
   // If the plan is tangled all over, so small a sample would only mislead the fresh start.
   if blame.count(dead_ends => dead_ends > 0) > max_clash_size {
     blame = List.filled(@spans.size, 0)
   }
 
-  @backtrack(pair, refused, edit budget, edit blame, rank)
+  @backtrack(pair, refused, edit budget, edit blame, rank, max_skips)
 }
 
 fn Space.backtrack(
@@ -172,6 +174,7 @@ fn Space.backtrack(
   edit budget: Int,
   edit blame: List<Int>,
   rank: fn([Option], Option) -> F64,
+  max_skips: Int,
 ) -> Outcome {
   proved require joins(@partners, pair.low, pair.high)
   claim is_answer(result, self, pair, refused)
@@ -182,6 +185,7 @@ fn Space.backtrack(
     space: self,
     refused,
     budget,
+    skips_left: max_skips,
     blame,
     chosen: [pair.low, pair.high],
     car,
@@ -233,6 +237,7 @@ type Search {
   space: read Space,
   refused: read Set<Car>,
   budget: Int,
+  skips_left: Int,       // how many more refused cars it may pass
   blame: List<Int>,      // for each category, how many dead ends it has had a part in
   chosen: List<Option>,  // in the order that they were chosen
   car: Car,              // the same by category, with any option at all in a category that remains
@@ -295,7 +300,10 @@ fn Search.complete(edit self, candidates: BitSet, rank: fn([Option], Option) -> 
   }
 
   at = @tightest_choice(candidates) else {
-    return if @refused.has(@car) { :no_car } else { :found(@car) }
+    if not @refused.has(@car) { return :found(@car) }
+    if @skips_left == 0 { return :undecided }
+    @skips_left -= 1
+    return :no_car
   }
 
   proof has_a_candidate(@space, @car, @remaining, candidates, @remaining[at])
