@@ -85,7 +85,7 @@ be sent.
 - That a pair is only `undecided` when a search ran out of budget, and that the refusals behind
   `given_up` were unexplained ones of cars aimed at that pair.
 - That calls which run side by side get the replies that they'd get alone. They do share the
-  machine, so one can slow another. Nothing tests the `full` error.
+  machine, so one can slow another.
 
 The list's length and the guesses about unexplained refusals are heuristics, so the list isn't
 always the shortest, and a pair may be given up although some car could have covered it.

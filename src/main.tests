@@ -161,6 +161,37 @@ test "calls for different updates don't affect each other" with scenarios {
   })
 }
 
+// The real limit comes from the machine's memory, so this is `main` with a small one.
+fn serve_two_calls() -> u8 {
+  with Updates = updates.new() {
+    _ = listener.serve(
+      "127.0.0.1",
+      8090,
+      listener.Options { ..talk.options, max_connections: 2 },
+      _ => {},
+      connection => talk.handle_call(edit connection),
+      talk.send_goodbye,
+    )
+  }
+
+  0
+}
+
+test "a full server turns a newcomer away, and keeps the calls that it has" with scenarios {
+  scenarios.run(serve_two_calls, () => {
+    _ = send("a", small_start("ota-1"))
+    _ = send("b", small_start("ota-2"))
+    wait(10m)
+    expect fatal_error(send("c", small_start("ota-3"))) == "full"
+    expect field(send("a", accept(1)), "covered") == "1"
+    expect field(send("b", accept(1)), "covered") == "1"
+
+    close("a")
+    wait(5s)
+    expect send("d", small_start("ota-3"))[0] == `{"type":"started","update":"ota-3","total":3}`
+  })
+}
+
 type Ending = finished | dropped | timed_out | bad_plan
 
 test "an update is free again however its call ends" with scenarios {
