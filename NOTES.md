@@ -12,6 +12,21 @@
 - **What's the reason for a gap if the refusals leave no car, but the plan is too hard to tell
   whether it ever had one?** We say `undecided`. `unavailable` would send the engineer looking for a
   car that may not exist.
+- **Should the time limits be deadlines?** We take it that they limit silence, so that a slow link
+  or a slip doesn't cost a call. Anything that arrives restarts them, even a blank line, so a stuck
+  caller that keeps sending can hold its update for good.
+- **Should a call that times out, or meets a shutdown, still get its report?** It gets just the
+  error, so the caller has to keep its own list of the cars that it accepted.
+- **Should hanging up during a long search free the update at once?** It doesn't, so an engineer who
+  mends a plan and calls again can be told `busy`, for some 40 seconds with the hardest plans. The
+  server could end the call when the caller stops sending, but that would also cut off a script
+  that sends all its answers and then only reads.
+- **Is a whole call's search budget enough?** Tangled pairs share one, so that the call ends. With
+  64 categories of 8 options and 6,800 random pairings, it ran out after half a minute, and left 7%
+  to 22% of the pairs `undecided`. A larger one would cover more, and take longer.
+- **May a caller list the cars that it has?** It can't today. If it has only a few hundred of many
+  possible cars, guessing misses most of them: with 500 of 691,200, a call made 7,000 proposals and
+  covered 121 of the 778 pairs that those cars have.
 
 ## Rules that must always hold
 1. I'm never asked for a car that contains a pairing that I forbade.

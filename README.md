@@ -48,10 +48,10 @@ An error is `{"type":"error","code":…,"message":…}`. After an `invalid` answ
 stands. Any other error closes the connection: an `invalid` start, `busy` (that update already has a
 call open), `too_long`, `timed_out`, `full` or `shutting_down`.
 
-**Limits:** 2 to 64 categories, 512 options in all, names of 1 to 100 bytes, lines of 1 MiB, 100,000
-refusals in a call, a minute to start, and 15 minutes for each answer and for any pause while you
-read the report. With 64 categories of 8 options, it covers the 129,024 pairs with about 175 cars,
-in about a second.
+**Limits:** 2 to 64 categories, 512 options in all, names of 1 to 100 bytes, lines of 1 MiB, and
+100,000 refusals in a call. You may be silent for a minute before your `start`. After it, you may
+pause for 15 minutes at a time, before an answer or while you read the report. With 64 categories of
+8 options, it covers the 129,024 pairs with about 175 cars, in about a second.
 
 ## What's proved and what's tested
 The proofs run from your message, once its JSON has been read, to each reply before it's written as

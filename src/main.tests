@@ -235,6 +235,20 @@ test "a caller has 15 minutes for each answer" with scenarios {
   })
 }
 
+test "the time limits count silence, so anything that arrives restarts them" with scenarios {
+  with_server(() => {
+    for part in small_start().split(':') {
+      _ = exchange("a", if part.ends_with("]}") { "{part}\n" } else { "{part}:" })
+      wait(50s)
+    }
+
+    wait(13m)
+    expect field(send("a", ""), "code") == `"invalid"`
+    wait(14m)
+    expect field(send("a", accept(1)), "covered") == "1"
+  })
+}
+
 // Starts a call whose report is more than the network holds unread. Unlike `send`, this leaves the
 // reading to the test.
 fn start_long_call(update: Str) -> listener.Connection {
