@@ -41,7 +41,7 @@ those that are in a car that you've accepted. At the end, `covered + gaps = tota
 | `impossible` | Every car with this pair has a forbidden pairing. |
 | `unavailable` | There are permitted cars with this pair, but your refusals leave none of them. |
 | `given_up` | You refused `attempts` cars that were aimed at it. Another might be available. |
-| `undecided` | The pairings are so tangled that the search couldn't tell whether a car is left, or else whether it's the plan or your refusals that leave none. |
+| `undecided` | The pairings are so tangled that the search couldn't tell whether a car is left, or else whether it's the plan or your refusals that leave none. The call's hard pairs share one budget, so a car may well exist. |
 | `untried` | The call ended first: its `ending` is `stopped` or `too_many_refusals`. |
 
 An error is `{"type":"error","code":…,"message":…}`. After an `invalid` answer, the question still
@@ -70,8 +70,8 @@ JSON. They say what's true of a reply that's sent, and not that one always comes
   once. If the call `finished`, no gap is `untried`.
 - **The reasons.** No permitted car has an `impossible` pair. Some have an `unavailable` one, and
   your refusals rule them all out. You refused at least `attempts` cars that had a `given_up` one.
-- **Other calls.** A call only starts once it holds its update, which it can't while that's held.
-  Holding or releasing one update leaves the others as they were.
+- **Other calls.** A call only starts once it's been given its update. The table of open calls never
+  gives out one that's taken, and taking or freeing one leaves the others as they were.
 
 **Checked on every proposal,** by a check that's proved to be right and that no proposal can skip:
 the car has one option from each category, has no forbidden pairing, covers a new pair, hasn't been
@@ -82,8 +82,10 @@ be sent.
 **Only tested,** mostly against a model that lists every car:
 - Reading and writing the JSON, errors, time limits, the other size limits and shutting down.
 - That a call ends, and keeps its update until then and no longer.
-- That a pair is only `undecided` when a search ran out of budget, and that the refusals behind
-  `given_up` were unexplained ones of cars aimed at that pair.
+- That every call goes through that one table, and so that a second call for an update is `busy`.
+- That pairs get covered at all. The proofs would let any pair be `undecided`, and only tests show
+  that this takes a search that ran out of budget.
+- That the refusals behind `given_up` were unexplained ones of cars aimed at that pair.
 - That calls which run side by side get the replies that they'd get alone. They do share the
   machine, so one can slow another.
 
