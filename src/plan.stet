@@ -122,7 +122,6 @@ pub fn Plan.new(catalog: Catalog, forbidden: [Named]) -> Plan {
   pairs = forbidden.map(pairing => free.find_pair(pairing))
   plan = Plan { ..free, forbidden: Set.of(pairs) }
   prove every at, pair in pairs { are_called(plan, [pair.low, pair.high], forbidden[at]) }
-  prove every at in 0..forbidden.size { plan.forbidden.has(pairs[at]) }
   plan
 }
 

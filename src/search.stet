@@ -192,6 +192,7 @@ fn Space.backtrack(
     remaining: @choices_beside(pair),
   }
 
+  // Both of the pair's options are already chosen.
   prove not is_open(search.remaining, @categories[pair.low])
     and search.car[@categories[pair.low]] == pair.low
   prove not is_open(search.remaining, @categories[pair.high])
