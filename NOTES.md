@@ -1,50 +1,46 @@
 # Notes
 
 ## Open questions
-- **Does "one concurrent call per update" forbid a second call for the same update?** We take it
-  that it does: the second is turned away while the first is open. Calls for different updates run
-  side by side.
-- **How long should the server keep trying a pair whose cars are refused?** The spec doesn't say,
-  and there may be billions of cars with that pair. The caller chooses a number of attempts, and
-  the gap then says that the server gave up, and not that no car exists.
-- **Do forbidden pairings count as gaps?** We take it that they don't, since nobody wants them
-  tested. A pair that isn't forbidden, but fits in no permitted car, does count, and is a gap.
-- **What's the reason for a gap if the refusals leave no car, but the plan is too hard to tell
-  whether it ever had one?** We say `undecided`. `unavailable` would send the engineer looking for a
-  car that may not exist.
-- **Should the time limits be deadlines?** We take it that they limit silence, so that a slow link
-  or a slip doesn't cost a call. Anything that arrives restarts them, even a blank line, so a stuck
-  caller that keeps sending can hold its update for good.
-- **Should a call that times out, or meets a shutdown, still get its report?** It gets just the
-  error, so the caller has to keep its own list of the cars that it accepted.
-- **Should hanging up during a long search free the update at once?** It doesn't, so an engineer who
-  mends a plan and calls again can be told `busy`, for some 40 seconds with the hardest plans. The
-  server could end the call when the caller stops sending, but that would also cut off a script
-  that sends all its answers and then only reads.
-- **Is a whole call's search budget enough?** Tangled pairs share one, so that the call ends. With
-  64 categories of 8 options and 6,800 random pairings, it ran out after half a minute, and left 7%
-  to 22% of the pairs `undecided`. A larger one would cover more, and take longer.
-- **May a caller list the cars that it has?** It can't today. If it has only a few hundred of many
-  possible cars, guessing misses most of them: with 500 of 691,200, a call made 7,000 proposals and
-  covered 121 of the 778 pairs that those cars have.
+- **Should a `start` with a garage be allowed more than 1 MiB?** The ticket doesn't change the limit
+  on a line, so we keep it. That leaves about 200 bytes each for 5,000 vehicles, which is enough for
+  8 categories with short names. A longer garage gets `too_long`.
+- **With a garage, what's the reason for a pair that has used up its attempts and has no car left?**
+  Both `given_up` and `unavailable` are true of it. The ticket gives a gap that no car is left for
+  one of three reasons, so a call that finishes says `unavailable`. Without a garage it's still
+  `given_up`.
+- **Should a call that's stopped still get the whole shopping list?** We take it that `stop` still
+  reports at once. A pair that the server hadn't reached is `untried`, even if no vehicle has it.
 
 ## Rules that must always hold
 1. I'm never asked for a car that contains a pairing that I forbade.
 2. Every car that I accept covers at least one pair that no earlier accepted car covered.
 3. The coverage counts are exact, and only the cars that I accepted count.
-4. Once I've refused a car, I'm never asked for it again in that call, nor for any car with an
-   option or a pair that I said I lack.
+4. Once I've refused a car, I'm never asked for it again in that call, in any vehicle, nor for any
+   car with an option or a pair that I said I lack.
 5. Every pair that I didn't forbid ends up either in a listed test or in a listed gap, and the
-   gap's reason is true.
+   gap's reason is true. So I never buy a vehicle for a pair that my garage already has.
 6. Another engineer's call never changes mine.
+7. With a garage, I'm only asked for a car that the named vehicle can be, and never for a vehicle
+   that I've withdrawn.
+8. If I accept every question, each pair that the garage can supply in a permitted car is covered,
+   unless it's `undecided`.
+9. A pair is never `undecided` while a fixed vehicle that's left could cover it.
 
 ## Other rules
-- The same plan and the same answers get the same cars.
+- The same plan, the same garage and the same answers get the same cars and vehicles.
 - The test list has every accepted car, in the order of acceptance. Gaps follow the plan's order.
 - Names are compared byte for byte, and two categories may use the same name for an option.
 - An unknown field, or a category or option that's listed twice, is an error. A pairing that's
   forbidden twice counts once.
+- `"garage":{}` is a garage with no vehicles, and `"garage":null` is an error.
+- A vehicle that leaves out a category of just one option has no choice there, so it can be fixed.
+- A forbidden pairing is never a gap.
+- If no car is left for a pair, but the search can't tell which reason comes first, the gap is
+  `undecided`. So `not_in_garage` always means that some permitted car has the pair.
 - A refusal with `lacking` doesn't use up an attempt, and doesn't undo an earlier acceptance.
+- A withdrawn vehicle still counts in `vehicles` if it's in a test.
 - A pair that was given up or left undecided still counts as covered if a later car has it.
-- A call that's cut off can't be resumed, and gets no report. Its update is free again once the
-  server notices, which can take until its next question, or 15 minutes if the caller just vanished.
+- The time limits count silence. Anything that arrives restarts them, even a blank line.
+- A call that's cut off, times out or meets a shutdown can't be resumed, and gets no report. Its
+  update is free again once the server notices, which can take until its next question, or 15
+  minutes if the caller just vanished.
