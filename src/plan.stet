@@ -201,7 +201,7 @@ pub fn Plan.find_options(self, named: Named) -> List<Option> {
   named.map((category, name) => @find_option(category, name))
 }
 
-fn Plan.find_option(self, category_name: Name, name: Name) -> Option {
+pub fn Plan.find_option(self, category_name: Name, name: Name) -> Option {
   claim succeeds == any option: Option { is_called(self, option, category_name, name) }
   claim if succeeds { is_called(self, result, category_name, name) }
 
