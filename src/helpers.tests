@@ -1,4 +1,5 @@
 import random
+import ./garage { Garage, Listing }
 import ./picker { Reason }
 import ./plan { Name, Named, Plan }
 
@@ -17,6 +18,19 @@ pub fn plan_of(sizes: [Int], forbidden: [(Int, Int)] = []) -> Plan {
   })
 
   Plan(options, pairings)
+}
+
+// Each vehicle is given as the options on its lists, so a category with none of them is left out.
+pub fn garage_of(plan: Plan, vehicles: [List<Int>]) -> Garage {
+  var listing = Listing()
+  for at, options in vehicles {
+    edit lists = listing.get_or_insert(Name("v{at}"), Map())
+    for option in options {
+      lists.get_or_insert(Name("c{plan.options[option].category}"), []).push(Name("{option}"))
+    }
+  }
+
+  Garage(plan, listing)
 }
 
 // Forbids any two of the categories to have the same one of their options. So there's no car if

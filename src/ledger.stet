@@ -1,13 +1,18 @@
 // The record of one call: which cars were accepted and refused, and which pairs that covers. All
-// the counts that a caller sees come from here, and so does the decision that a car may be
-// proposed.
+// the counts that a caller sees come from here, and so do the decisions that a car may be proposed,
+// and in which vehicle.
+import ./garage { Garage }
 import ./plan {
   Car, Option, Pair, Plan, Shortage, contains, counts, is_permitted, needs, pairs_in, wants,
 }
 
 pub type Ledger {
   pub readonly plan: Plan,
+  pub readonly garage: Garage,
   pub readonly accepted: List<Car> = [],
+  pub readonly bookings: List<Size> = [],  // the vehicle for each accepted car
+  pub readonly booked: Set<Size> = Set(),
+  pub readonly withdrawn: Set<Size> = Set(),
   pub readonly refused: Set<Car> = Set(),
   pub readonly shortages: Set<Shortage> = Set(),  // what the caller has said that it lacks
   pub readonly covered: Set<Pair> = Set(),
@@ -15,6 +20,11 @@ pub type Ledger {
 }
   claim every car in @accepted { is_permitted(@plan, car) }
   claim every at, car in @accepted { adds_a_pair(@accepted[..at], car) }
+
+  claim @bookings.size == @accepted.size
+    and every at, car in @accepted { @garage.can_be(@bookings[at], car) }
+  claim every vehicle: Size { @booked.has(vehicle) == @bookings.has(vehicle) }
+  claim @garage.is_listed or @withdrawn.is_empty()
 
   // Only accepted cars cover pairs, and every other pair that has to be tested is missing.
   claim every pair: Pair { @covered.has(pair) == is_covered(@accepted, pair) }
@@ -38,18 +48,46 @@ pub spec fn is_ruled_out(ledger: Ledger, car: Car) -> Bool {
   ledger.refused.has(car) or any shortage in ledger.shortages { needs(car, shortage) }
 }
 
+// Some vehicle can be the car, whether or not it has been withdrawn.
+pub spec fn is_in_garage(garage: Garage, car: Car) -> Bool {
+  any vehicle: Size { garage.can_be(vehicle, car) }
+}
+
+pub spec fn can_serve(ledger: Ledger, vehicle: Size, car: Car) -> Bool {
+  ledger.garage.can_be(vehicle, car) and not ledger.withdrawn.has(vehicle)
+}
+
+pub spec fn has_vehicle(ledger: Ledger, car: Car) -> Bool {
+  any vehicle: Size { can_serve(ledger, vehicle, car) }
+}
+
+// Of the vehicles that can serve, it's the first that's already in a test, or else the first.
+pub spec fn is_first_choice(ledger: Ledger, vehicle: Size, car: Car) -> Bool {
+  can_serve(ledger, vehicle, car) and every other: Size {
+    if can_serve(ledger, other, car) {
+      if ledger.bookings.has(other) {
+        ledger.bookings.has(vehicle) and vehicle <= other
+      } else {
+        ledger.bookings.has(vehicle) or vehicle <= other
+      }
+    }
+  }
+}
+
 pub spec fn is_worth_asking(ledger: Ledger, car: Car) -> Bool {
   is_permitted(ledger.plan, car)
     and adds_a_pair(ledger.accepted, car)
     and not is_ruled_out(ledger, car)
+    and has_vehicle(ledger, car)
 }
 
-pub fn Ledger.new(take plan: Plan) -> Ledger {
+pub fn Ledger.new(take plan: Plan, take garage: Garage = Garage.unlisted()) -> Ledger {
+  claim identical(result.garage, garage) and result.withdrawn.is_empty()
   claim identical(result.plan, plan) and result.accepted.is_empty()
   claim result.refused.is_empty() and result.shortages.is_empty()
 
   missing = plan.wanted_pairs()
-  Ledger { plan, missing }
+  Ledger { plan, garage, missing }
 }
 
 pub fn Ledger.total(self) -> Int { @covered.size + @missing.size }
@@ -57,7 +95,27 @@ pub fn Ledger.total(self) -> Int { @covered.size + @missing.size }
 pub fn Ledger.may_propose(self, car: Car) -> Bool {
   claim result == is_worth_asking(self, car)
 
-  @plan.permits(car) and not @rules_out(car) and pairs_in(car).any(pair => not @covered.has(pair))
+  @plan.permits(car)
+    and not @rules_out(car)
+    and pairs_in(car).any(pair => not @covered.has(pair))
+    and @vehicle_for(car) is not none
+}
+
+pub fn Ledger.vehicle_for(self, car: Car) -> Size? {
+  claim if result is some(vehicle) {
+    is_first_choice(self, vehicle, car)
+  } else {
+    not has_vehicle(self, car)
+  }
+
+  var first: Size? = none
+  for number, vehicle in @garage.vehicles {
+    if not car.all(option => vehicle.options.has(option)) or @withdrawn.has(number) { continue }
+    if @booked.has(number) { return number }
+    if first is none { first = number }
+  }
+
+  first
 }
 
 fn Ledger.rules_out(self, car: Car) -> Bool {
@@ -72,10 +130,15 @@ pub fn Ledger.accept(edit self, car: Car) {
   proved require is_worth_asking(self, car)
   claim @accepted == old @accepted + [car]
   claim identical(@plan, old @plan) and identical(@refused, old @refused)
+  claim @bookings.last() is some(vehicle)
+    and @bookings == old @bookings + [vehicle]
+    and is_first_choice(old self, vehicle, car)
+  claim identical(@garage, old @garage) and identical(@withdrawn, old @withdrawn)
   claim identical(@shortages, old @shortages)
   claim @covered.size > old @covered.size
   claim @covered.size + @missing.size == old @covered.size + old @missing.size
 
+  vehicle = @vehicle_for(car) else panic("a car that's worth asking for has a vehicle")
   pairs = pairs_in(car)
   for at, pair in pairs {
     invariant every other: Pair {
@@ -95,6 +158,30 @@ pub fn Ledger.accept(edit self, car: Car) {
   }
 
   @accepted.push(car)
+  @bookings.push(vehicle)
+  @booked.add(vehicle)
+}
+
+// `after` has one more vehicle withdrawn, and nothing else has changed.
+pub spec fn adds_withdrawal(before: Ledger, after: Ledger, vehicle: Size) -> Bool {
+  (every other: Size {
+    after.withdrawn.has(other) == (other == vehicle or before.withdrawn.has(other))
+  })
+    and after.withdrawn.size == before.withdrawn.size + 1
+    and identical(after.plan, before.plan)
+    and identical(after.garage, before.garage)
+    and identical(after.refused, before.refused)
+    and identical(after.shortages, before.shortages)
+    and after.accepted == before.accepted
+    and after.bookings == before.bookings
+}
+
+pub fn Ledger.withdraw(edit self, vehicle: Size) {
+  proved require @garage.is_listed and not @withdrawn.has(vehicle)
+  claim adds_withdrawal(old self, self, vehicle)
+  claim identical(self, Ledger { ..old self, withdrawn: @withdrawn })
+
+  @withdrawn.add(vehicle)
 }
 
 // `after` has one more refused car, and perhaps a shortage, and nothing else has changed.
@@ -107,6 +194,8 @@ pub spec fn adds_refusal(before: Ledger, after: Ledger, car: Car, shortage: Shor
       after.shortages.has(other) == (shortage == other or before.shortages.has(other))
     })
     and identical(after.plan, before.plan)
+    and identical(after.garage, before.garage)
+    and identical(after.withdrawn, before.withdrawn)
 }
 
 pub fn Ledger.refuse(edit self, car: Car, shortage: Shortage? = none) {

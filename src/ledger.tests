@@ -1,4 +1,4 @@
-import ./helpers { plan_of }
+import ./helpers { garage_of, plan_of }
 
 test "only accepted cars count, and each pair counts once" {
   var ledger = Ledger(plan_of([2, 2, 2], forbidden: [(1, 4)]))
@@ -34,4 +34,39 @@ test "a car can't be proposed if it has an option or a pair that the caller lack
 
   ledger.refuse([0, 2, 5], :pair(Pair(0, 5)))
   expect not ledger.may_propose([0, 3, 5]) and ledger.may_propose([1, 2, 5])
+}
+
+fn ledger_with(vehicles: [List<Int>]) -> Ledger {
+  plan = plan_of([2, 2, 2])
+  Ledger(plan, garage_of(plan, vehicles))
+}
+
+test "a car can't be proposed unless a vehicle that's left can be it" {
+  var ledger = ledger_with([[0, 2], [0, 2, 4]])
+  expect ledger.may_propose([0, 2, 5]) and not ledger.may_propose([0, 3, 5])
+
+  ledger.withdraw(0)
+  expect ledger.may_propose([0, 2, 4]) and not ledger.may_propose([0, 2, 5])
+}
+
+test "a car goes in the first vehicle that's already in a test, or else in the first" {
+  var ledger = ledger_with([[0, 2, 4], [0, 2], [0]])
+  expect ledger.vehicle_for([0, 2, 4]) == 0
+
+  ledger.accept([0, 3, 4])
+  expect ledger.vehicle_for([0, 2, 4]) == 2
+
+  ledger.withdraw(2)
+  expect ledger.vehicle_for([0, 2, 4]) == 0
+
+  ledger.accept([0, 2, 5])
+  ledger.accept([0, 2, 4])
+  expect ledger.bookings == [2, 1, 1] and ledger.booked.size == 2
+}
+
+test "of two vehicles in tests, the first listed is chosen, and not the first booked" {
+  var ledger = ledger_with([[0], [2]])
+  ledger.accept([1, 2, 4])
+  ledger.accept([0, 3, 4])
+  expect ledger.bookings == [1, 0] and ledger.vehicle_for([0, 2, 5]) == 0
 }
