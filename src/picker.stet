@@ -1,6 +1,7 @@
 // Chooses which car to ask for next. It aims at one open pair, and fills in the rest of the car so
 // as to cover many others.
 import random
+import ./garage { every_option }
 import ./ledger { Ledger, adds_refusal, is_ruled_out }
 import ./plan { Car, Option, Pair, Plan, Shortage, contains, is_permitted, needs, wants }
 import ./prospects { Prospects, Worth, chance_of_supply }
@@ -191,7 +192,7 @@ fn Picker.draw_budget(edit self) -> Int {
 }
 
 fn Picker.find_car(edit self, target: Pair, refused: Set<Car>) -> Outcome {
-  claim is_answer(result, @available, target, refused)
+  claim is_answer(result, @available, target, refused, every_option())
 
   var budget = @draw_budget()
   var outcome = @search(target, refused, edit budget)
@@ -205,7 +206,7 @@ fn Picker.find_car(edit self, target: Pair, refused: Set<Car>) -> Outcome {
 
 // Looks for any car that's left, promising or not. Only its last search draws on `budget`.
 fn Picker.search_anywhere(edit self, target: Pair, refused: Set<Car>, edit budget: Int) -> Outcome {
-  claim is_answer(result, @available, target, refused)
+  claim is_answer(result, @available, target, refused, every_option())
 
   // More starts than this would cost more than skipping every refused car.
   for _ in 0..min(refused.size / max_skips, max_random_starts) {
@@ -218,7 +219,7 @@ fn Picker.search_anywhere(edit self, target: Pair, refused: Set<Car>, edit budge
 }
 
 fn Picker.search(edit self, target: Pair, refused: Set<Car>, edit budget: Int) -> Outcome {
-  claim is_answer(result, @available, target, refused)
+  claim is_answer(result, @available, target, refused, every_option())
 
   @available.find_car(target, refused, edit budget, (chosen, option) => {
     Worth { gain, risk } = @prospects.worth_of_option(option, chosen)
@@ -265,7 +266,8 @@ fn Picker.polish(edit self, edit car: Car, target: Pair, refused: Set<Car>) {
 
 // Tells whether the plan alone rules the pair out, or it takes the refusals too.
 fn Picker.explain_no_car(edit self, target: Pair, ledger: Ledger) -> Reason {
-  proved require @matches(ledger) and is_answer(:no_car, @available, target, ledger.refused)
+  proved require @matches(ledger)
+    and is_answer(:no_car, @available, target, ledger.refused, every_option())
   claim result != :untried and explains(result, target, ledger, @attempts)
 
   if ledger.refused.is_empty() { return :impossible }

@@ -1,6 +1,7 @@
 // Finds a whole car around a pair of options, or shows that there is none, by backtracking. That
 // problem is NP-complete, so each search has a budget of dead ends.
 import bitset { BitSet }
+import ./garage { every_option, is_within }
 import ./plan {
   Car, Option, Pair, Plan, Shortage, contains, is_permitted, max_options, needs, wants,
 }
@@ -117,17 +118,92 @@ pub fn Space.options_that_fit(self, category: Size, others: [Option]) -> List<Op
     .filter(option => others.all(other => @partners[option].has(other)))
 }
 
+pub fn Space.has_car(self, car: Car) -> Bool {
+  claim result == @allows(car)
+
+  if car.size != @spans.size { return false }
+  for at, option in car {
+    if @categories.get(option) != at { return false }
+    if not car[..at].all(other => @partners[option].has(other)) { return false }
+  }
+
+  true
+}
+
+// If the options leave no choice in any category, this returns the one car that they might make.
+pub fn Space.only_car(self, options: BitSet) -> Car? {
+  claim every car: Car {
+    if @allows(car) and is_within(car, options) {
+      if result is some(only) { only == car } else { not has_only(car, options) }
+    }
+  }
+
+  claim if result is some(only) { is_within(only, options) }
+
+  var only = List<Option>()
+  for span in @spans {
+    option = try options.first_from(span.from)
+    if options.first_from(option + 1) is some(next) and next < span.to { return none }
+    only.push(Option(option))
+  }
+
+  only
+}
+
+pub spec fn has_only(car: [Option], options: BitSet) -> Bool {
+  every option: Option {
+    if options.has(option) { car.has(option) }
+  }
+}
+
+// Drops each option that can't go with any of those that are left in some other category.
+pub fn Space.prune(self, edit options: BitSet) {
+  claim (old options).has_all(options)
+  claim every car: Car {
+    if @allows(car) and is_within(car, old options) { is_within(car, options) }
+  }
+
+  loop {
+    before = options.count()
+    for span in @spans { options.retain_all(@supported_by(span, options)) }
+    if options.count() == before { return }
+  }
+}
+
+// Returns those of the options that are in the span, and all that can go with one of them.
+fn Space.supported_by(self, span: Span, options: BitSet) -> BitSet {
+  var supported = BitSet()
+  for option in span.from..span.to {
+    if options.has(option) {
+      supported.add(option)
+      supported.add_all(@partners[option])
+    }
+  }
+
+  supported
+}
+
 pub type Outcome = found(Car) | no_car | undecided
 
 // A car that's found is a right one, and `no_car` is true. Giving up promises nothing.
-pub spec fn is_answer(outcome: Outcome, space: Space, pair: Pair, refused: Set<Car>) -> Bool {
+pub spec fn is_answer(
+  outcome: Outcome,
+  space: Space,
+  pair: Pair,
+  refused: Set<Car>,
+  among: BitSet,
+) -> Bool {
   match outcome {
-    :found(car) => space.allows(car) and contains(car, pair) and not refused.has(car)
+    :found(car) => is_solution(car, space, pair, refused) and is_within(car, among)
     :no_car => every car: Car {
-      if space.allows(car) and contains(car, pair) { refused.has(car) }
+      not (is_solution(car, space, pair, refused) and is_within(car, among))
     }
     :undecided => true
   }
+}
+
+pub spec fn is_solution(car: Car, space: Space, pair: Pair, refused: Set<Car>) -> Bool {
+  space.allows(car) and contains(car, pair) and not refused.has(car)
 }
 
 // How many dead ends a search may meet before it starts afresh.
@@ -136,9 +212,10 @@ const trial_dead_ends = 32
 // Dead ends point to a clash if they come from at most this many categories.
 const max_clash_size = 8
 
-// Looks for a car that has the pair and isn't among `refused`. Each dead end uses up one of
-// `budget`. It first tries the options that `rank` puts highest, given those chosen so far. It also
-// gives up, even with budget left, if it comes to more than `max_skips` refused cars.
+// Looks for a car that has the pair, takes all its options from `among` and isn't in `refused`.
+// Each dead end uses up one of `budget`. It first tries the options that `rank` puts highest, given
+// those chosen so far. It also gives up, even with budget left, if it comes to more than
+// `max_skips` refused cars.
 pub fn Space.find_car(
   self,
   pair: Pair,
@@ -146,16 +223,18 @@ pub fn Space.find_car(
   edit budget: Int,
   rank: fn([Option], Option) -> F64,
   max_skips: Int = Int.max_value(),
+  among: BitSet = every_option(),
 ) -> Outcome {
-  claim is_answer(result, self, pair, refused)
+  claim is_answer(result, self, pair, refused, among)
 
+  if not among.has(pair.low) or not among.has(pair.high) { return :no_car }
   if not @partners[pair.low].has(pair.high) { return :no_car }
 
   // Backtracking finds a clash again for each unrelated choice that came before it. A fresh start
   // begins with the categories that were to blame, and finds it just once.
   var blame = List.filled(@spans.size, 0), trial = min(trial_dead_ends, budget)
   budget -= trial
-  outcome = @backtrack(pair, refused, edit trial, edit blame, rank, max_skips)
+  outcome = @backtrack(pair, refused, edit trial, edit blame, rank, max_skips, among)
   budget += trial
   if outcome is not :undecided or trial > 0 { return outcome }  // It wasn't stopped by dead ends.
 
@@ -164,7 +243,7 @@ pub fn Space.find_car(
     blame = List.filled(@spans.size, 0)
   }
 
-  @backtrack(pair, refused, edit budget, edit blame, rank, max_skips)
+  @backtrack(pair, refused, edit budget, edit blame, rank, max_skips, among)
 }
 
 fn Space.backtrack(
@@ -175,14 +254,17 @@ fn Space.backtrack(
   edit blame: List<Int>,
   rank: fn([Option], Option) -> F64,
   max_skips: Int,
+  among: BitSet,
 ) -> Outcome {
   proved require joins(@partners, pair.low, pair.high)
-  claim is_answer(result, self, pair, refused)
+  proved require among.has(pair.low) and among.has(pair.high)
+  claim is_answer(result, self, pair, refused, among)
 
   var car = List.filled(@spans.size, pair.low)
   car[@categories[pair.high]] = pair.high
   var search = Search {
     space: self,
+    among,
     refused,
     budget,
     skips_left: max_skips,
@@ -197,7 +279,7 @@ fn Space.backtrack(
     and search.car[@categories[pair.low]] == pair.low
   prove not is_open(search.remaining, @categories[pair.high])
     and search.car[@categories[pair.high]] == pair.high
-  outcome = search.complete(@narrow(@partners[pair.low], pair.high), rank)
+  outcome = search.complete(@narrow(@narrow(among, pair.low), pair.high), rank)
   budget = search.budget
   blame = search.blame
   outcome
@@ -236,6 +318,7 @@ data Choice { category: Size, span: Span }
 
 type Search {
   space: read Space,
+  among: read BitSet,
   refused: read Set<Car>,
   budget: Int,
   skips_left: Int,       // how many more refused cars it may pass
@@ -254,40 +337,59 @@ spec fn are_choices(space: Space, remaining: [Choice]) -> Bool {
     and every choice in remaining { space.spans.get(choice.category) == choice.span }
 }
 
+spec fn can_build(space: Space, among: BitSet, car: [Option]) -> Bool {
+  space.allows(car) and is_within(car, among)
+}
+
 // The other car has all the options that are chosen.
 spec fn agrees(car: [Option], remaining: [Choice], other: [Option]) -> Bool {
   other.size == car.size
     and every at, option in car { is_open(remaining, at) or other[at] == option }
 }
 
-// The chosen options can go together, and `candidates` has just those that can go with them all.
-spec fn is_on_track(space: Space, car: [Option], remaining: [Choice], candidates: BitSet) -> Bool {
+// The chosen options are from `among` and can go together, and `candidates` has just those of
+// `among` that can go with them all.
+spec fn is_on_track(
+  space: Space,
+  among: BitSet,
+  car: [Option],
+  remaining: [Choice],
+  candidates: BitSet,
+) -> Bool {
   car.size == space.spans.size
     and are_choices(space, remaining)
     and (every at, option in car { is_open(remaining, at) or space.categories.get(option) == at })
+    and (every at, option in car { is_open(remaining, at) or among.has(option) })
     and (every i, a in car {
       every j, b in car {
         i == j or is_open(remaining, i) or is_open(remaining, j) or joins(space.partners, a, b)
       }
     })
     and every other: Int {
-      candidates.has(other) == every at, option in car {
-        is_open(remaining, at) or joins(space.partners, option, other)
-      }
+      candidates.has(other)
+        == (among.has(other) and every at, option in car {
+          is_open(remaining, at) or joins(space.partners, option, other)
+        })
     }
 }
 
 // allow(may-not-terminate): each level takes one category from `remaining`, which has at most 62.
 fn Search.complete(edit self, candidates: BitSet, rank: fn([Option], Option) -> F64) -> Outcome {
-  proved require is_on_track(@space, @car, @remaining, candidates)
-  claim identical(@space, old @space) and identical(@refused, old @refused)
+  proved require is_on_track(@space, @among, @car, @remaining, candidates)
+  claim identical(@space, old @space)
+    and identical(@among, old @among)
+    and identical(@refused, old @refused)
   claim if result is :found(car) {
-    @space.allows(car) and agrees(old @car, old @remaining, car) and not @refused.has(car)
+    can_build(@space, @among, car)
+      and agrees(old @car, old @remaining, car)
+      and not @refused.has(car)
   }
 
   claim if result is :no_car {
     every car: Car {
-      if @space.allows(car) and agrees(old @car, old @remaining, car) { @refused.has(car) }
+      if can_build(@space, @among, car) and agrees(old @car, old @remaining, car) {
+        @refused.has(car)
+      }
     }
   }
 
@@ -307,19 +409,21 @@ fn Search.complete(edit self, candidates: BitSet, rank: fn([Option], Option) -> 
     return :no_car
   }
 
-  proof has_a_candidate(@space, @car, @remaining, candidates, @remaining[at])
+  proof has_a_candidate(@space, @among, @car, @remaining, candidates, @remaining[at])
   choice = @remaining.swap_remove(at)
   category = choice.category
   ranked = choice.ranked(candidates, option => rank(@chosen, option))
   for tried, (_, option) in ranked {
-    invariant identical(@space, old @space) and identical(@refused, old @refused)
+    invariant identical(@space, old @space)
+      and identical(@among, old @among)
+      and identical(@refused, old @refused)
     invariant agrees(old @car, old @remaining, @car) and are_choices(@space, @remaining)
     invariant every other: Int {
       is_open(@remaining, other) == (is_open(old @remaining, other) and other != category)
     }
 
     invariant every car: Car {
-      if @space.allows(car)
+      if can_build(@space, @among, car)
           and agrees(old @car, old @remaining, car)
           and ranked[..tried].any(each => each.1 == car[category]) {
         @refused.has(car)
@@ -328,7 +432,7 @@ fn Search.complete(edit self, candidates: BitSet, rank: fn([Option], Option) -> 
 
     narrowed = @space.narrow(copy candidates, option)
     @car[category] = option
-    prove is_on_track(@space, @car, @remaining, narrowed)
+    prove is_on_track(@space, @among, @car, @remaining, narrowed)
     prove every car: Car {
       if agrees(old @car, old @remaining, car) and car[category] == option {
         agrees(@car, @remaining, car)
@@ -337,8 +441,11 @@ fn Search.complete(edit self, candidates: BitSet, rank: fn([Option], Option) -> 
 
     if @remaining.find_where(other => other.is_emptied(narrowed)) is some(emptied) {
       if @budget == 0 { return :undecided }
-      proof has_a_candidate(@space, @car, @remaining, narrowed, @remaining[emptied])
-      prove every car: Car { not (@space.allows(car) and agrees(@car, @remaining, car)) }
+      proof has_a_candidate(@space, @among, @car, @remaining, narrowed, @remaining[emptied])
+      prove every car: Car {
+        not (can_build(@space, @among, car) and agrees(@car, @remaining, car))
+      }
+
       @budget -= 1
       @blame[category] += 1
       @blame[@remaining[emptied].category] += 1
@@ -352,7 +459,7 @@ fn Search.complete(edit self, candidates: BitSet, rank: fn([Option], Option) -> 
   }
 
   prove every car: Car {
-    if @space.allows(car) and agrees(old @car, old @remaining, car) {
+    if can_build(@space, @among, car) and agrees(old @car, old @remaining, car) {
       ranked.any(each => each.1 == car[category])
     }
   }
@@ -400,14 +507,15 @@ fn Choice.count(self, candidates: BitSet) -> Int { candidates.count_in(@span.fro
 // Any car that completes this one takes a candidate from each category that remains.
 proof fn has_a_candidate(
   space: Space,
+  among: BitSet,
   car: [Option],
   remaining: [Choice],
   candidates: BitSet,
   choice: Choice,
 ) {
-  require is_on_track(space, car, remaining, candidates), remaining.has(choice)
+  require is_on_track(space, among, car, remaining, candidates), remaining.has(choice)
   claim every other: Car {
-    if space.allows(other) and agrees(car, remaining, other) {
+    if can_build(space, among, other) and agrees(car, remaining, other) {
       choice.span.has(other[choice.category]) and candidates.has(other[choice.category])
     }
   }

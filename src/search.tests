@@ -1,5 +1,6 @@
 import random
 import ./helpers { World, has_both, pigeonhole_plan, plan_of, random_world }
+import ./plan { pairs_in }
 
 fn find(plan: Plan, pair: Pair, max_dead_ends: Int) -> Outcome {
   var budget = max_dead_ends
@@ -81,4 +82,56 @@ test "a search that runs out of budget doesn't say that there's no car" {
   plan = pigeonhole_plan(8, 7)
   expect find(plan, Pair(0, 8), 10) == :undecided
   expect find(plan, Pair(0, 8), 1000) == :no_car
+}
+
+fn random_options(world: World, edit rng: random.Rng) -> BitSet {
+  share = 0.5 + rng.float() / 2.0
+  BitSet.of(List.filled_by(world.sizes.sum(), i => Size(i)).filter(_ => rng.chance(share)))
+}
+
+test "a search among some of the options finds a car exactly when they make one" (seed: u64) {
+  var rng = random.new(seed)
+  world = random_world(edit rng)
+  among = random_options(world, edit rng)
+  cars = world.cars().filter(car => car.all(option => among.has(option)))
+
+  space = Space(world.plan())
+  for (a, b) in world.pairs() {
+    var budget = 1000
+    pair = Pair(Option(a), Option(b))
+    match space.find_car(pair, Set(), edit budget, (_, _) => rng.float(), among: among) {
+      :found(car) => expect cars.has(car.map(option => Int(option))) and pairs_in(car).has(pair)
+      :no_car => expect not cars.any(car => has_both(car, (a, b)))
+      :undecided => panic("a small world needs few dead ends")
+    }
+  }
+}
+
+test "pruning loses no car" (seed: u64) {
+  var rng = random.new(seed)
+  world = random_world(edit rng)
+  before = random_options(world, edit rng)
+  var after = copy before
+  Space(world.plan()).prune(edit after)
+  for car in world.cars() {
+    expect car.all(option => after.has(option)) == car.all(option => before.has(option))
+  }
+}
+
+test "pruning follows a chain of forbidden pairings" {
+  space = Space(plan_of([2, 2, 2], forbidden: [(2, 4), (0, 3)]))
+  var options = BitSet.of([0, 1, 2, 3, 4])
+  space.prune(edit options)
+  expect options.list() == [1, 3, 4]
+
+  options = BitSet.of([0, 2, 3, 4])
+  space.prune(edit options)
+  expect options.is_empty()
+}
+
+test "options that leave no choice make one car, which may be forbidden" {
+  space = Space(plan_of([2, 2, 2], forbidden: [(1, 4)]))
+  expect space.only_car(BitSet.of([1, 2, 4])) == [1, 2, 4]
+  expect space.only_car(BitSet.of([1, 2, 4, 5])) is none
+  expect space.has_car([1, 2, 5]) and not space.has_car([1, 2, 4])
 }
