@@ -82,6 +82,36 @@ pub fn World.cars(self) -> List<List<Int>> {
   cars.filter(car => not @forbidden.any(pair => has_both(car, pair)))
 }
 
+// The options of each category.
+fn World.categories(self) -> List<List<Int>> {
+  List.filled_by(@sizes.size, at => List.filled_by(@sizes[at], i => @sizes[..at].sum() + i))
+}
+
+// A vehicle is given as for `garage_of`.
+pub fn World.can_be(self, vehicle: [Int], car: [Int]) -> Bool {
+  @categories().all(options => {
+    listed = options.filter(option => vehicle.has(option))
+    listed.is_empty() or listed.any(option => car.has(option))
+  })
+}
+
+// These may be fixed or flexible, alike, or only able to be forbidden cars.
+pub fn random_vehicles(world: World, edit rng: random.Rng) -> List<List<Int>> {
+  freedom = max(rng.float() * 1.2 - 0.2, 0.0)
+  var vehicles = List<List<Int>>()
+  for _ in 0..rng.between(0, 12) {
+    if rng.chance(0.2) and rng.choice(vehicles) is some(twin) {
+      vehicles.push(copy twin)
+    } else {
+      vehicles.push(world.categories().flat_map(options => {
+        rng.sample(options, if rng.chance(freedom) { rng.between(0, options.size) } else { 1 })
+      }))
+    }
+  }
+
+  vehicles
+}
+
 pub fn has_both(car: [Int], pair: (Int, Int)) -> Bool { car.has(pair.0) and car.has(pair.1) }
 
 // What a caller has seen, and what it can work out from that by listing every car.
