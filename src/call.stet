@@ -1,6 +1,7 @@
 // One call, without its connection. The picker suggests cars, but a car only becomes the proposal
 // if the ledger allows it.
-import ./ledger { Ledger, is_ruled_out, is_worth_asking }
+import ./garage { Garage }
+import ./ledger { Ledger, adds_withdrawal, is_first_choice, is_ruled_out, is_worth_asking }
 import ./picker { Attempts, Picker, Reason, default_attempts, explains }
 import ./plan { Car, Invalid, Option, Pair, Plan, Shortage, needs }
 
@@ -14,13 +15,13 @@ pub type Ending =
 
 pub type Call {
   pub readonly ledger: Ledger,
-  pub readonly proposal: Car? = none,  // the car that the caller has to accept or refuse
+  pub readonly proposal: Car? = none,  // the car that the caller has to answer for
   pub readonly ending: Ending? = none,
   picker: Picker,
   max_refusals: Int = default_max_refusals,
 }
-  // A proposal has no forbidden pairing, covers a new pair, has never been refused, and has nothing
-  // that the caller has said that it lacks.
+  // A proposal has no forbidden pairing, covers a new pair, has never been refused, has nothing
+  // that the caller has said that it lacks, and has a vehicle that isn't withdrawn.
   claim if @proposal is some(car) { is_worth_asking(@ledger, car) }
 
   claim @proposal is none or @ending is none
@@ -37,23 +38,40 @@ pub type Call {
   claim if @proposal is some(car) { @picker.aimed(car) }
   claim every method { @picker.attempts == old @picker.attempts }
 
-  // A refusal or a shortage is never forgotten, and the plan never changes.
+  // A refusal, a shortage or a withdrawal is never forgotten, and the plan and garage never change.
+  claim every method { @ledger.withdrawn.has_all(old @ledger.withdrawn) }
   claim every method { @ledger.shortages.has_all(old @ledger.shortages) }
   claim every method { @ledger.refused.has_all(old @ledger.refused) }
   claim every method { identical(@ledger.plan, old @ledger.plan) }
+  claim every method { identical(@ledger.garage, old @ledger.garage) }
 
-pub fn Call.new(take plan: Plan, attempts: Attempts = default_attempts) -> Call {
+pub fn Call.new(
+  take plan: Plan,
+  attempts: Attempts = default_attempts,
+  take garage: Garage = Garage.unlisted(),
+) -> Call {
+  claim identical(result.ledger.garage, garage) and result.ledger.withdrawn.is_empty()
   claim identical(result.ledger.plan, plan) and result.ledger.accepted.is_empty()
   claim result.ledger.refused.is_empty() and result.ledger.shortages.is_empty()
   claim result.attempts() == attempts and result.ending is none
 
-  Call { picker: Picker(plan, attempts), ledger: Ledger(plan) }
+  Call { picker: Picker(plan, attempts, garage: garage), ledger: Ledger(plan, garage) }
 }
 
 pub spec fn Call.attempts(self) -> Attempts { @picker.attempts }
 
 // How many questions have been answered.
-pub fn Call.answers(self) -> Int { @ledger.accepted.size + @ledger.refused.size }
+pub fn Call.answers(self) -> Int {
+  @ledger.accepted.size + @ledger.refused.size + @ledger.withdrawn.size
+}
+
+// The vehicle to book for the proposal.
+pub fn Call.vehicle(self) -> Size {
+  claim @proposal is some(car) and is_first_choice(@ledger, result, car)
+
+  car = @proposal else panic("there is no proposal")
+  @ledger.vehicle_for(car) else panic("a proposal has a vehicle")
+}
 
 // Does a short piece of work, after which there may be a proposal or an ending.
 pub fn Call.advance(edit self) {
@@ -85,12 +103,43 @@ pub fn Call.stop(edit self) {
 
 pub fn Call.accept(edit self) {
   claim old @proposal is some(car) and @ledger.accepted == old @ledger.accepted + [car]
+  claim @follows_booking(old self) and identical(@ledger.withdrawn, old @ledger.withdrawn)
   claim identical(@ledger.refused, old @ledger.refused)
   claim identical(@ledger.shortages, old @ledger.shortages)
 
   car = @proposal.take() else panic("there is no proposal to accept")
   @ledger.accept(car)
   @picker.note_accepted(car)
+}
+
+// The proposal's vehicle has been booked for one more test.
+pub spec fn Call.follows_booking(self, earlier: Call) -> Bool {
+  earlier.proposal is some(car)
+    and @ledger.bookings.last() is some(vehicle)
+    and is_first_choice(earlier.ledger, vehicle, car)
+    and @ledger.bookings == earlier.ledger.bookings + [vehicle]
+}
+
+pub fn Call.withdraw(edit self) {
+  claim succeeds == @ledger.garage.is_listed
+  claim if succeeds { @follows_withdrawal(old self) } else { identical(self, old self) }
+
+  if not @ledger.garage.is_listed { fail Invalid { message: "this call has no garage" } }
+
+  vehicle = @vehicle()
+  spec before = @ledger
+  @ledger.withdraw(vehicle)
+  @picker.note_withdrawn(vehicle, proof_only(before), proof_only(@ledger))
+  @proposal = none
+}
+
+// A withdrawal takes out the proposal's vehicle, and leaves the tests and the refusals as they
+// were.
+pub spec fn Call.follows_withdrawal(self, earlier: Call) -> Bool {
+  earlier.proposal is some(car) and any vehicle: Size {
+    is_first_choice(earlier.ledger, vehicle, car)
+      and adds_withdrawal(earlier.ledger, @ledger, vehicle)
+  }
 }
 
 // `lacking` may name an option or a pair in the proposal that the caller can't supply in any car.
@@ -100,7 +149,8 @@ pub fn Call.refuse(edit self, lacking: [Option] = []) {
 
   claim if succeeds { @follows_refusal(old self, lacking) }
   claim if fails { identical(self, old self) }
-  claim @ledger.accepted == old @ledger.accepted
+  claim @ledger.accepted == old @ledger.accepted and @ledger.bookings == old @ledger.bookings
+  claim identical(@ledger.withdrawn, old @ledger.withdrawn)
 
   car = @proposal else panic("there is no proposal to refuse")
   shortage = shortage_in(car, lacking)

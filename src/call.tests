@@ -1,5 +1,7 @@
 import random
-import ./helpers { Model, has_both, pigeonhole_plan, plan_of, random_world }
+import ./helpers {
+  Model, garage_of, has_both, pigeonhole_plan, plan_of, random_vehicles, random_world,
+}
 import ./picker { DeadEnds }
 
 // Runs the call until it has a proposal, or returns none if it finishes first.
@@ -20,8 +22,13 @@ fn run(take call: Call, can_supply: fn([Int]) -> Bool) -> Call {
   call
 }
 
-fn Call.with_dead_ends(plan: Plan, attempts: Attempts, dead_ends: DeadEnds) -> Call {
-  Call { ..Call(plan), picker: Picker(plan, attempts, dead_ends) }
+fn Call.with_dead_ends(
+  plan: Plan,
+  attempts: Attempts,
+  dead_ends: DeadEnds,
+  garage: Garage = Garage.unlisted(),
+) -> Call {
+  Call { ..Call(plan, attempts, garage), picker: Picker(plan, attempts, dead_ends, garage) }
 }
 
 test "a call keeps every rule, whatever is refused" (seed: u64) {
@@ -33,7 +40,21 @@ test "a call keeps every rule when its searches run out of budget" (seed: u64) {
   check_random_call(seed, DeadEnds { per_search: 0, reserve: each(0, 3) }, may_be_undecided: true)
 }
 
-fn check_random_call(seed: u64, dead_ends: DeadEnds, may_be_undecided: Bool) {
+test "a call with a garage keeps every rule, whatever is refused or withdrawn" (seed: u64) {
+  check_random_call(seed, DeadEnds {}, may_be_undecided: false, has_garage: true)
+}
+
+test "a call with a garage keeps every rule when its searches run out of budget" (seed: u64) {
+  dead_ends = DeadEnds { per_search: each(0, 1), reserve: each(0, 3) }
+  check_random_call(seed, dead_ends, may_be_undecided: true, has_garage: true)
+}
+
+fn check_random_call(
+  seed: u64,
+  dead_ends: DeadEnds,
+  may_be_undecided: Bool,
+  has_garage: Bool = false,
+) {
   var rng = random.new(seed)
   var model = Model {
     world: random_world(edit rng),
@@ -41,12 +62,20 @@ fn check_random_call(seed: u64, dead_ends: DeadEnds, may_be_undecided: Bool) {
     may_be_undecided,
   }
 
-  var call = Call.with_dead_ends(model.world.plan(), model.attempts, dead_ends)
+  plan = model.world.plan()
+  if has_garage { model.garage = random_vehicles(model.world, edit rng) }
+  garage = model.garage.map(vehicles => garage_of(plan, vehicles)) else Garage.unlisted()
+  var call = Call.with_dead_ends(plan, model.attempts, dead_ends, garage)
   refusal_rate = rng.float()
 
   while call.next_car() is some(car) {
     model.check_proposal(car)
-    if rng.chance(refusal_rate) {
+    vehicle = call.vehicle()
+    model.check_vehicle(car, vehicle)
+    if has_garage and rng.chance(refusal_rate / 3.0) {
+      call.withdraw()
+      model.withdrawn.push(vehicle)
+    } else if rng.chance(refusal_rate) {
       lacking = if rng.chance(0.2) { rng.sample(car, rng.between(1, 2)) } else { [] }
       call.refuse(lacking.map(number => Option(number)))
       model.refused.push(car)
@@ -54,6 +83,7 @@ fn check_random_call(seed: u64, dead_ends: DeadEnds, may_be_undecided: Bool) {
     } else {
       call.accept()
       model.accepted.push(car)
+      model.bookings.push(vehicle)
     }
 
     model.check_counts(call.ledger.total(), call.ledger.covered.size)
@@ -165,4 +195,32 @@ test "a call ends once it has had too many refusals" {
   call = run(Call { ..Call(plan_of([3, 3, 3])), max_refusals: 5 }, _ => false)
   expect call.ending == :too_many_refusals and call.ledger.refused.size == 5
   expect call.gaps().size == 27 and call.gaps().all(gap => gap.reason == :untried)
+}
+
+test "a fixed vehicle covers its pairs, however tangled the plan is" {
+  plan = pigeonhole_plan(12, 12)
+  diagonal = List.filled_by(12, i => i * 13)
+  hard = List.filled_by(144, i => i).filter(i => i % 12 != 11)
+  dead_ends = DeadEnds { per_search: 0, reserve: 0 }
+  garage = garage_of(plan, [hard, diagonal])
+  call = run(Call.with_dead_ends(plan, default_attempts, dead_ends, garage), _ => true)
+  expect call.ledger.bookings == [1] and call.ledger.covered.size == 66
+}
+
+test "a withdrawal uses no attempt, however many there are" {
+  plan = plan_of([1, 1])
+  var call = Call(plan, 1, garage_of(plan, List.filled(4, List<Int>())))
+  for vehicle in 0..3 {
+    expect call.next_car() == [0, 1] and call.vehicle() == vehicle
+    call.withdraw()
+  }
+
+  expect run(call, _ => true).ledger.bookings == [3]
+}
+
+test "a call without a garage has no vehicle to withdraw" {
+  var call = Call(plan_of([1, 1]))
+  expect call.next_car() == [0, 1]
+  expect call.withdraw() fails Invalid { .. }
+  expect call.proposal == [0, 1]
 }

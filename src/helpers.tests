@@ -119,6 +119,9 @@ pub data Model {
   world: World,
   attempts: Int,
   may_be_undecided: Bool,
+  garage: List<List<Int>>? = none,
+  bookings: List<Int> = [],
+  withdrawn: List<Int> = [],
   accepted: List<List<Int>> = [],
   refused: List<List<Int>> = [],
   lacking: List<List<Int>> = [],
@@ -126,6 +129,28 @@ pub data Model {
 
 fn Model.is_ruled_out(self, car: List<Int>) -> Bool {
   @refused.has(car) or @lacking.any(options => options.all(option => car.has(option)))
+}
+
+// The listed vehicles that can be the car. Without a garage, vehicle 0 can be any.
+fn Model.vehicles_for(self, car: [Int]) -> List<Int> {
+  garage = @garage else return [0]
+  List.filled_by(garage.size, at => at).filter(at => @world.can_be(garage[at], car))
+}
+
+fn Model.vehicles_left(self, car: List<Int>) -> List<Int> {
+  @vehicles_for(car).filter(at => not @withdrawn.has(at) and not @is_ruled_out(car))
+}
+
+fn Model.is_fixed(self, vehicle: Int) -> Bool {
+  garage = @garage else return false
+  @world.categories().all(options => {
+    options.size == 1 or options.count(option => garage[vehicle].has(option)) == 1
+  })
+}
+
+pub fn Model.check_vehicle(self, car: List<Int>, vehicle: Int) {
+  left = @vehicles_left(car)
+  expect vehicle == (left.filter(at => @bookings.has(at)) + left).first()
 }
 
 pub fn Model.missing(self) -> List<(Int, Int)> {
@@ -147,11 +172,14 @@ pub fn Model.check_gaps(self, gaps: [((Int, Int), Reason)]) {
   expect gaps.map(gap => gap.0) == @missing().sorted()
   for (pair, reason) in gaps {
     cars = @world.cars().filter(car => has_both(car, pair))
+    listed = cars.flat_map(car => @vehicles_for(car))
+    left = cars.flat_map(car => @vehicles_left(car))
     match reason {
       :impossible => expect cars.is_empty()
-      :unavailable => expect not cars.is_empty() and cars.all(car => @is_ruled_out(car))
+      :not_in_garage => expect not cars.is_empty() and listed.is_empty()
+      :unavailable => expect not listed.is_empty() and left.is_empty()
       :given_up => expect cars.count(car => @refused.has(car)) >= @attempts
-      :undecided => expect @may_be_undecided
+      :undecided => expect @may_be_undecided and not left.any(at => @is_fixed(at))
       :untried => panic("a call that ran to its end can't leave a pair untried")
     }
   }

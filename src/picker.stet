@@ -1,30 +1,66 @@
 // Chooses which car to ask for next. It aims at one open pair, and fills in the rest of the car so
 // as to cover many others.
+import bitset { BitSet }
 import random
-import ./garage { every_option }
-import ./ledger { Ledger, adds_refusal, is_ruled_out }
+import ./fleet { Fleet, Holders }
+import ./garage { Garage, every_option }
+import ./ledger {
+  Ledger, adds_refusal, adds_withdrawal, can_serve, has_vehicle, is_in_garage, is_ruled_out,
+}
 import ./plan { Car, Option, Pair, Plan, Shortage, contains, is_permitted, needs, wants }
 import ./prospects { Prospects, Worth, chance_of_supply }
-import ./search { Outcome, Space, is_answer }
+import ./search { Outcome, Space, has_only, is_answer }
 
 // Why a pair wasn't covered.
 pub type Reason =
-  | impossible   // Every car that has it also has a forbidden pairing.
-  | unavailable  // Some permitted cars have it, but the caller can't supply any of them.
-  | given_up     // As many cars were aimed at it, and refused, as the caller allowed.
-  | undecided    // A search ran out of budget before it could tell if a car is left, or why not.
-  | untried      // The call ended while it was still open.
+  | impossible     // Every car that has it also has a forbidden pairing.
+  | not_in_garage  // Some permitted cars have it, but no listed vehicle can be any of them.
+  | unavailable    // The garage had some of them, but refusals and withdrawals leave none.
+  | given_up       // As many cars were aimed at it, and refused, as the caller allowed.
+  | undecided      // A search ran out of budget before it could tell if a car is left, or why not.
+  | untried        // The call ended while it was still open.
 
 // What each reason tells the caller about the cars that have the pair.
 pub spec fn explains(reason: Reason, pair: Pair, ledger: Ledger, attempts: Attempts) -> Bool {
   match reason {
-    :impossible => not any car: Car { is_permitted(ledger.plan, car) and contains(car, pair) }
-    :unavailable => (any car: Car { is_permitted(ledger.plan, car) and contains(car, pair) })
-      and every car: Car {
-        if is_permitted(ledger.plan, car) and contains(car, pair) { is_ruled_out(ledger, car) }
-      }
+    :impossible => not is_possible(ledger.plan, pair)
+    :not_in_garage =>
+      is_possible(ledger.plan, pair) and not can_supply(ledger.garage, ledger.plan, pair)
+    :unavailable => can_supply(ledger.garage, ledger.plan, pair) and has_no_car_left(ledger, pair)
     :given_up => refusals_with(ledger.refused, pair) >= attempts
-    :undecided | :untried => true
+    :undecided => has_no_fixed_vehicle_left(ledger, pair)
+    :untried => true
+  }
+}
+
+pub spec fn is_possible(plan: Plan, pair: Pair) -> Bool {
+  any car: Car { is_permitted(plan, car) and contains(car, pair) }
+}
+
+pub spec fn can_supply(garage: Garage, plan: Plan, pair: Pair) -> Bool {
+  any car: Car {
+    is_permitted(plan, car) and contains(car, pair) and is_in_garage(garage, car)
+  }
+}
+
+spec fn has_no_car_left(ledger: Ledger, pair: Pair) -> Bool {
+  every car: Car {
+    if is_permitted(ledger.plan, car) and contains(car, pair) and has_vehicle(ledger, car) {
+      is_ruled_out(ledger, car)
+    }
+  }
+}
+
+// A vehicle is fixed if it has no options besides those of one car.
+spec fn has_no_fixed_vehicle_left(ledger: Ledger, pair: Pair) -> Bool {
+  every vehicle: Size {
+    every car: Car {
+      if is_permitted(ledger.plan, car)
+          and contains(car, pair)
+          and can_serve(ledger, vehicle, car) {
+        is_ruled_out(ledger, car) or not has_only(car, ledger.garage.vehicles[vehicle].options)
+      }
+    }
   }
 }
 
@@ -56,6 +92,8 @@ const polishing_rounds = 4
 pub type Picker {
   permitted: Space,  // what the plan allows
   available: Space,  // the same, without what the caller has said that it lacks
+  listed: Fleet,     // the vehicles that the caller listed
+  left: Fleet,       // the same, without those that it has withdrawn
   prospects: Prospects,
   pub readonly attempts: Attempts,
   candidates: Int,
@@ -84,6 +122,8 @@ pub spec fn Picker.matches(self, ledger: Ledger) -> Bool {
         any shortage in ledger.shortages { needs(car, shortage) }
       }
     })
+    and @listed.mirrors(ledger.garage, Set(), @permitted)
+    and @left.mirrors(ledger.garage, ledger.withdrawn, @available)
     and (every pair, count in @failed_attempts { count <= refusals_with(ledger.refused, pair) })
     and every pair, reason in @gaps { explains(reason, pair, ledger, @attempts) }
 }
@@ -94,22 +134,26 @@ pub fn Picker.new(
   plan: Plan,
   attempts: Attempts = default_attempts,
   dead_ends: DeadEnds = DeadEnds {},
+  garage: Garage = Garage.unlisted(),
 ) -> Picker {
   claim every pair: Pair {
     if wants(plan, pair) { result.tracks(pair) }
   }
 
   claim every ledger: Ledger {
-    if identical(ledger.plan, plan) { result.matches(ledger) }
+    if identical(ledger.plan, plan) and identical(ledger.garage, garage) { result.matches(ledger) }
   }
 
   claim result.attempts == attempts
 
   space = Space(plan)
+  fleet = Fleet(garage, space)
   Picker {
     prospects: Prospects(space.partners, plan.categories.size),
     permitted: space,
     available: space,
+    listed: fleet,
+    left: fleet,
     attempts,
     dead_ends,
     candidates: candidates_for(plan),
@@ -132,8 +176,9 @@ pub fn Picker.pick(edit self, ledger: Ledger) -> Pick {
 
   target = @prospects.best_target() else return :finished
   @target = target
-  match @find_car(target, ledger.refused) {
-    :found(car) => return :car(@best_car(car, target, ledger.refused))
+  holders = @left.holders(@available, target, ledger.refused)
+  match @find_car(target, holders, ledger.refused) {
+    :found(car) => return :car(@best_car(car, target, holders, ledger.refused))
     :no_car => @set_aside(target, @explain_no_car(target, ledger))
     :undecided => @set_aside(target, :undecided)
   }
@@ -181,6 +226,19 @@ pub fn Picker.note_refused(
   if @failed_attempts.get(target) == @attempts { @set_aside(target, :given_up) }
 }
 
+// Notes a withdrawal that the ledger has just recorded.
+pub fn Picker.note_withdrawn(
+  edit self,
+  vehicle: Size,
+  before: ProofOnly<Ledger>,
+  after: ProofOnly<Ledger>,
+) {
+  proved require @matches(before) and adds_withdrawal(before, after, vehicle)
+  claim @matches(after) and @tracks_all_of(old self)
+
+  @left.withdraw(vehicle)
+}
+
 // Says why a pair that's still missing wasn't covered.
 pub fn Picker.reason(self, pair: Pair) -> Reason { @gaps.get(pair) else :untried }
 
@@ -191,13 +249,31 @@ fn Picker.draw_budget(edit self) -> Int {
   budget
 }
 
-fn Picker.find_car(edit self, target: Pair, refused: Set<Car>) -> Outcome {
-  claim is_answer(result, @available, target, refused, every_option())
+// Looks for a car that's left, in a vehicle that's left.
+fn Picker.find_car(edit self, target: Pair, holders: Holders, refused: Set<Car>) -> Outcome {
+  proved require @left.has_holders(holders, @available, target, refused)
+  claim (old @left).has_answer(result, @available, target, refused)
+  claim @left.is_pruned_from(old @left, @available)
+
+  if holders.cars.first() is some(car) { return :found(car) }
+
+  overall = @find_among(target, refused, holders.options)
+  if @left.is_settled_by(overall, holders) { return overall }
 
   var budget = @draw_budget()
-  var outcome = @search(target, refused, edit budget)
+  outcome =
+    @left.search_each(holders, @available, target, refused, edit budget, (_, _) => @rng.float())
+  @dead_ends.reserve += budget
+  outcome
+}
+
+fn Picker.find_among(edit self, target: Pair, refused: Set<Car>, among: BitSet) -> Outcome {
+  claim is_answer(result, @available, target, refused, among)
+
+  var budget = @draw_budget()
+  var outcome = @search(target, refused, among, edit budget)
   if outcome is :undecided and budget > 0 {
-    outcome = @search_anywhere(target, refused, edit budget)
+    outcome = @search_anywhere(target, refused, among, edit budget)
   }
 
   @dead_ends.reserve += budget
@@ -205,47 +281,79 @@ fn Picker.find_car(edit self, target: Pair, refused: Set<Car>) -> Outcome {
 }
 
 // Looks for any car that's left, promising or not. Only its last search draws on `budget`.
-fn Picker.search_anywhere(edit self, target: Pair, refused: Set<Car>, edit budget: Int) -> Outcome {
-  claim is_answer(result, @available, target, refused, every_option())
+fn Picker.search_anywhere(
+  edit self,
+  target: Pair,
+  refused: Set<Car>,
+  among: BitSet,
+  edit budget: Int,
+) -> Outcome {
+  claim is_answer(result, @available, target, refused, among)
 
   // More starts than this would cost more than skipping every refused car.
   for _ in 0..min(refused.size / max_skips, max_random_starts) {
     var share = @dead_ends.per_search
-    outcome = @available.find_car(target, refused, edit share, (_, _) => @rng.float(), max_skips)
+    outcome =
+      @available.find_car(target, refused, edit share, (_, _) => @rng.float(), max_skips, among)
     if outcome is not :undecided { return outcome }
   }
 
-  @available.find_car(target, refused, edit budget, (_, _) => @rng.float())
+  @available.find_car(target, refused, edit budget, (_, _) => @rng.float(), among: among)
 }
 
-fn Picker.search(edit self, target: Pair, refused: Set<Car>, edit budget: Int) -> Outcome {
-  claim is_answer(result, @available, target, refused, every_option())
+fn Picker.search(
+  edit self,
+  target: Pair,
+  refused: Set<Car>,
+  among: BitSet,
+  edit budget: Int,
+) -> Outcome {
+  claim is_answer(result, @available, target, refused, among)
 
   @available.find_car(target, refused, edit budget, (chosen, option) => {
     Worth { gain, risk } = @prospects.worth_of_option(option, chosen)
     (F64(gain) + 1.0 + @rng.float()) * chance_of_supply(risk)
-  }, max_skips)
+  }, max_skips, among)
 }
 
-// `first` is a car that has the target. This looks for a better one, but doesn't search hard.
-fn Picker.best_car(edit self, take first: Car, target: Pair, refused: Set<Car>) -> Car {
-  proved require contains(first, target)
+// `first` is a car that has the target. This looks for a better one, but doesn't search hard. It
+// weighs every fixed vehicle that has the target, and a sample of the flexible ones.
+fn Picker.best_car(
+  edit self,
+  take first: Car,
+  target: Pair,
+  holders: Holders,
+  refused: Set<Car>,
+) -> Car {
+  proved require contains(first, target) and every car in holders.cars { contains(car, target) }
   claim contains(result, target)
 
-  var cars: List<Car> = [first]
-  for _ in 1..@candidates {
-    var budget = @dead_ends.per_search
-    if @search(target, refused, edit budget) is :found(car) { cars.push(car) }
+  home = @left.vehicle_for(first) else panic("the first car is in a vehicle")
+  var setups: List<(Size, Car)> = [(home, first)], flexible = copy holders.flexible
+  @rng.shuffle(edit flexible)
+  if not flexible.is_empty() {
+    for at in 1..@candidates {
+      vehicle = flexible[at % flexible.size]
+      var budget = @dead_ends.per_search
+      if @search(target, refused, @left.vehicles[vehicle], edit budget) is :found(car) {
+        setups.push((vehicle, car))
+      }
+    }
   }
 
-  for edit car in cars { @polish(edit car, target, refused) }
+  var cars = List<Car>()
+  for (vehicle, car) in setups {
+    cars.push(@polish(car, target, refused, @left.vehicles[vehicle]))
+  }
+
+  cars.extend(holders.cars)
   cars.max_by(car => @prospects.worth_of_car(car).expected_gain())
     else panic("there is a first car")
 }
 
 // Swaps each option outside the target for the best one that fits with the rest of the car.
-fn Picker.polish(edit self, edit car: Car, target: Pair, refused: Set<Car>) {
-  claim if contains(old car, target) { contains(car, target) }
+fn Picker.polish(edit self, take car: Car, target: Pair, refused: Set<Car>, among: BitSet) -> Car {
+  claim if contains(old car, target) { contains(result, target) }
 
   var worth = @prospects.worth_of_car(car)
   for _ in 0..polishing_rounds {
@@ -254,7 +362,7 @@ fn Picker.polish(edit self, edit car: Car, target: Pair, refused: Set<Car>) {
 
       previous = car.remove(category)
       rest = worth.minus(@prospects.worth_of_option(previous, car))
-      (best, best_worth) = @available.options_that_fit(category, car)
+      (best, best_worth) = @available.options_that_fit(category, car, among)
           .map(option => (option, rest.plus(@prospects.worth_of_option(option, car))))
           .max_by(((_, each)) => (each.expected_gain(), @rng.float()))
         else panic("the previous option fits")
@@ -262,24 +370,57 @@ fn Picker.polish(edit self, edit car: Car, target: Pair, refused: Set<Car>) {
       if refused.has(car) { car[category] = previous } else { worth = best_worth }
     }
   }
+
+  car
 }
 
-// Tells whether the plan alone rules the pair out, or it takes the refusals too.
+// Tells whether it's the plan, the garage or the caller's answers that leave no car with the pair.
 fn Picker.explain_no_car(edit self, target: Pair, ledger: Ledger) -> Reason {
-  proved require @matches(ledger)
-    and is_answer(:no_car, @available, target, ledger.refused, every_option())
+  proved require @matches(ledger) and has_no_car_left(ledger, target)
+  claim @matches(ledger)
   claim result != :untried and explains(result, target, ledger, @attempts)
 
-  if ledger.refused.is_empty() { return :impossible }
+  if not ledger.refused.is_empty() or not ledger.withdrawn.is_empty() {
+    match @find_listed(target) {
+      :found(_) => return :unavailable
+      :undecided => return :undecided
+      :no_car => {}
+    }
+  }
 
-  var budget = @draw_budget()
-  outcome = @permitted.find_car(target, Set(), edit budget, (_, _) => 0.0)
-  @dead_ends.reserve += budget
-  match outcome {
+  if not ledger.garage.is_listed { return :impossible }
+
+  match @find_permitted(target, every_option()) {
+    :found(_) => :not_in_garage
     :no_car => :impossible
-    :found(_) => :unavailable
     :undecided => :undecided
   }
+}
+
+// Looks for a permitted car in the garage as it was listed, whatever the caller has answered since.
+fn Picker.find_listed(edit self, target: Pair) -> Outcome {
+  claim (old @listed).has_answer(result, @permitted, target, Set())
+  claim @listed.is_pruned_from(old @listed, @permitted)
+
+  holders = @listed.holders(@permitted, target, Set())
+  if holders.cars.first() is some(car) { return :found(car) }
+
+  overall = @find_permitted(target, holders.options)
+  if @listed.is_settled_by(overall, holders) { return overall }
+
+  var budget = @draw_budget()
+  outcome = @listed.search_each(holders, @permitted, target, Set(), edit budget, (_, _) => 0.0)
+  @dead_ends.reserve += budget
+  outcome
+}
+
+fn Picker.find_permitted(edit self, target: Pair, among: BitSet) -> Outcome {
+  claim is_answer(result, @permitted, target, Set(), among)
+
+  var budget = @draw_budget()
+  outcome = @permitted.find_car(target, Set(), edit budget, (_, _) => 0.0, among: among)
+  @dead_ends.reserve += budget
+  outcome
 }
 
 fn Picker.set_aside(edit self, pair: Pair, reason: Reason) {

@@ -92,6 +92,10 @@ pub fn Space.rule_out(edit self, shortage: Shortage) {
     if (old self).allows(car) and not needs(car, shortage) { @allows(car) }
   }
 
+  claim every car: Car {
+    if @allows(car) { (old self).allows(car) }
+  }
+
   match shortage {
     :option(option) => for other in @partners[option].list() { @separate(option, other) }
     :pair(pair) => @separate(pair.low, pair.high)
@@ -110,12 +114,17 @@ fn Space.separate(edit self, a: Size, b: Size) {
   @partners[b].remove(a)
 }
 
-// Returns the category's options that can go with all of `others`.
-pub fn Space.options_that_fit(self, category: Size, others: [Option]) -> List<Option> {
+// Returns the category's options that are in `among`, and can go with all of `others`.
+pub fn Space.options_that_fit(
+  self,
+  category: Size,
+  others: [Option],
+  among: BitSet,
+) -> List<Option> {
   Span { from, to } = @spans[category]
   List
     .filled_by(to - from, i => Option(from + i))
-    .filter(option => others.all(other => @partners[option].has(other)))
+    .filter(option => among.has(option) and others.all(other => @partners[option].has(other)))
 }
 
 pub fn Space.has_car(self, car: Car) -> Bool {
