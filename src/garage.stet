@@ -1,6 +1,6 @@
 // The vehicles that an engineer has, and the cars that each can be set up as.
 import bitset { BitSet }
-import ./plan { Catalog, Invalid, Name, Option, Plan, is_called, max_options }
+import ./plan { Catalog, Invalid, Name, Named, Option, Plan, is_called, max_options }
 
 const max_vehicles = 5_000
 
@@ -47,6 +47,14 @@ pub spec fn has_listing(garage: Garage, plan: Plan, listing: Listing?) -> Bool {
       garage.vehicles[at].name == entry.key
         and has_lists(garage.vehicles[at].options, plan, entry.value)
     }
+}
+
+// In the caller's own terms: the named vehicle was listed, and may take each of the car's options.
+pub spec fn is_listed_for(listing: Listing?, vehicle: Name?, car: Named) -> Bool {
+  listed = listing else return vehicle is none
+  vehicle is some(key)
+    and listed.get(key) is some(lists)
+    and every category, name in car { may_take(lists, category, name) }
 }
 
 // What README.md asks of a vehicle's list for one category.

@@ -43,6 +43,8 @@ fn accept(id: Int) -> Text { "\{\"type\":\"accept\",\"id\":{id}}" }
 
 fn refuse(id: Int) -> Text { "\{\"type\":\"refuse\",\"id\":{id}}" }
 
+fn withdraw(id: Int) -> Text { "\{\"type\":\"withdraw\",\"id\":{id}}" }
+
 test "a whole call, with one refusal" with scenarios {
   with_server(() => {
     expect send("a", small_start()) == [
@@ -75,6 +77,7 @@ test "a bad answer changes nothing, and the question stands" with scenarios {
     accept(1),
     refuse(1),
     accept(3),
+    withdraw(2),
     `{"type":"accept"}`,
     `{"type":"refuse","id":2,"lacking":{"engine":"steam"}}`,
     `{"type":"refuse","id":2,"lacking":{"engine":"ev"}}`,
@@ -438,5 +441,162 @@ test "calls with awkward names, side by side, each agree with the model" (seeds:
 
   with_server(() => {
     _ = tasks.map_index(3, i => check_random_call("ota-{i}", seeds[i]))
+  })
+}
+
+// A plan with 11 pairs. Each vehicle is written as "A=ev/EU/s1", where "any" leaves a category out.
+fn garage_start(vehicles: [Str]) -> Text {
+  members = vehicles.map(vehicle => {
+    [name, setup] = vehicle.split('=').list() else panic("a vehicle needs a name")
+    var lists = Map<Text, List<Text>>()
+    for at, option in setup.split('/').list() {
+      if option != "any" { lists[["engine", "region", "software"][at]] = [option] }
+    }
+
+    "\"{name}\":{json.encode(lists)}"
+  })
+
+  `{"type":"start","update":"ota-1",`
+    + `"options":{"engine":["ev","v8"],"region":["EU","US"],"software":["s1","s2"]},`
+    + `"forbidden":[{"engine":"v8","region":"EU"}],"garage":{`
+    + members.join(",")
+    + "}}"
+}
+
+fn option_names(line: Str, member: Str) -> List<Text> {
+  json.parse(line).at(member).decode<Map<Text, Text>>().values()
+}
+
+fn of_type(lines: [Text], kind: Str) -> List<Text> {
+  lines.filter(line => line.starts_with("\{\"type\":\"{kind}\""))
+}
+
+// The questions or the tests, in the form that `garage_start` takes.
+fn setups(lines: [Text], kind: Str) -> List<Text> {
+  of_type(lines, kind).map(line => {
+    "{json.parse(line).at("vehicle").text()}={option_names(line, "car").join("/")}"
+  })
+}
+
+fn gaps_for(lines: [Text], reason: Str) -> List<Text> {
+  of_type(lines, "gap")
+    .filter(line => json.parse(line).at("reason").text() == reason)
+    .map(line => option_names(line, "pair").join("+"))
+}
+
+// The numbers of tests, vehicles, refusals, covered pairs and gaps in a call that has finished.
+fn tally(lines: [Text]) -> List<Int> {
+  done = json.parse(lines[lines.size - 2])
+  expect done.at("ending").text() == "finished" and lines[lines.size - 1] == "(closed)"
+  ["tests", "vehicles", "refused", "covered", "gaps"].map(name => done.at(name).int())
+}
+
+fn send_all(lines: [Text]) -> List<Text> { send("a", lines.join("\n")) }
+
+test "fixed vehicles are each asked for, and what they lack is not in the garage" with scenarios {
+  with_server(() => {
+    lines = send_all([garage_start(["A=ev/EU/s1", "B=v8/US/s2"]), accept(1), accept(2)])
+    expect lines[0] == `{"type":"started","update":"ota-1","total":11}`
+    expect setups(lines, "ask").sorted() == ["A=ev/EU/s1", "B=v8/US/s2"]
+    expect setups(lines, "test") == setups(lines, "ask") and tally(lines) == [2, 2, 0, 6, 5]
+    expect gaps_for(lines, "not_in_garage") == ["ev+US", "ev+s2", "v8+s1", "EU+s2", "US+s1"]
+  })
+}
+
+test "one vehicle serves in many tests, and one that's forbidden in none" with scenarios {
+  with_server(() => {
+    lines = send_all([garage_start(["C=v8/EU/any", "A=ev/EU/any"]), accept(1), accept(2)])
+    expect setups(lines, "ask").sorted() == ["A=ev/EU/s1", "A=ev/EU/s2"]
+    expect tally(lines) == [2, 1, 0, 5, 6]
+    expect gaps_for(lines, "not_in_garage")
+      == ["ev+US", "v8+US", "v8+s1", "v8+s2", "US+s1", "US+s2"]
+  })
+}
+
+test "a withdrawn vehicle's car is asked for in another, and uses no attempt" with scenarios {
+  with_server(() => {
+    start = garage_start(["A=ev/EU/s1", "B=ev/EU/s1"]).replace(`"update"`, `"attempts":1,"update"`)
+    lines = send_all([start, withdraw(1), accept(2)])
+    expect setups(lines, "ask") == ["A=ev/EU/s1", "B=ev/EU/s1"]
+    expect setups(lines, "test") == ["B=ev/EU/s1"] and tally(lines) == [1, 1, 0, 3, 8]
+    expect gaps_for(lines, "not_in_garage").size == 8
+  })
+}
+
+test "a refused car isn't asked for in another vehicle" with scenarios {
+  with_server(() => {
+    lines = send_all([garage_start(["A=ev/EU/s1", "B=ev/EU/s1"]), refuse(1)])
+    expect setups(lines, "ask") == ["A=ev/EU/s1"] and tally(lines) == [0, 0, 1, 0, 11]
+    expect gaps_for(lines, "unavailable") == ["ev+EU", "ev+s1", "EU+s1"]
+    expect gaps_for(lines, "not_in_garage").size == 8
+  })
+}
+
+test "a test stands when its vehicle is withdrawn" with scenarios {
+  with_server(() => {
+    lines = send_all([garage_start(["A=ev/EU/any"]), accept(1), withdraw(2)])
+    expect setups(lines, "ask") == ["A=ev/EU/s1", "A=ev/EU/s2"]
+    expect setups(lines, "test") == ["A=ev/EU/s1"] and tally(lines) == [1, 1, 0, 3, 8]
+    expect gaps_for(lines, "unavailable") == ["ev+s2", "EU+s2"]
+    expect gaps_for(lines, "not_in_garage").size == 6
+  })
+}
+
+test "an empty garage gets no questions, and no impossible pair to shop for" with scenarios {
+  with_server(() => {
+    lines = send("a", garage_start([]).replace("}]", `},{"engine":"v8","region":"US"}]`))
+    expect lines[0] == `{"type":"started","update":"ota-1","total":10}`
+    expect setups(lines, "ask") == [] and tally(lines) == [0, 0, 0, 0, 10]
+    expect gaps_for(lines, "impossible") == ["v8+s1", "v8+s2"]
+    expect gaps_for(lines, "not_in_garage").size == 8
+  })
+}
+
+test "a bad vehicle makes the start invalid, and the error names it" with scenarios {
+  name = each("A", "A".repeat(100))
+  rest = each(
+    `{"engine":[]}`,
+    `{"engine":["v6"]}`,
+    `{"engine":["ev","ev"]}`,
+    `{"color":["red"]}`,
+    `{"color":[]}`,
+    `{"engine":["ev"],"engine":["v8"]}`,
+    `{"engine":"ev"}`,
+    `{"engine":[""]}`,
+    "null",
+    "\{},\"{name}\":\{}",
+  )
+  with_server(() => {
+    lines = send("a", garage_start(["B=any", "C=any"]).replace(`"C":{}`, "\"{name}\":{rest}"))
+    expect fatal_error(lines) == "invalid"
+    expect json.parse(lines[0]).at("message").text().contains(name)
+  })
+}
+
+test "a garage has to be an object, with names of 1 to 100 bytes" with scenarios {
+  line = each(
+    garage_start([]).replace("\{}", "null"),
+    garage_start([]).replace("\{}", "[]"),
+    garage_start(["=any"]),
+    garage_start(["{"A".repeat(101)}=any"]),
+  )
+  with_server(() => { expect fatal_error(send("a", line)) == "invalid" })
+}
+
+test "a withdrawal with the wrong id changes nothing" with scenarios {
+  line = each(withdraw(1), withdraw(3), `{"type":"withdraw"}`)
+  with_server(() => {
+    _ = send_all([garage_start(["A=ev/EU/s1", "B=ev/EU/s1"]), withdraw(1)])
+    expect field(send("a", line), "code") == `"invalid"`
+    expect setups(send("a", accept(2)), "test") == ["B=ev/EU/s1"]
+  })
+}
+
+test "a call without a garage knows nothing of vehicles or withdrawals" with scenarios {
+  with_server(() => {
+    lines = send_all([small_start(), withdraw(1), accept(1), accept(2), accept(3)])
+    expect lines[2]
+      == `{"type":"error","code":"invalid","message":"\"type\": must be start, accept, refuse or stop"}`
+    expect of_type(lines, "test").size == 3 and not lines.any(line => line.contains("vehicle"))
   })
 }

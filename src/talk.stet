@@ -3,6 +3,7 @@ import net
 import tasks
 import server/listener { Connection }
 import ./call { Call }
+import ./garage { Garage, has_listing, is_listed_for }
 import ./plan { Invalid, Option, Plan, are_called, has_catalog, has_pairings, is_called, obeys }
 import ./report
 import ./updates
@@ -22,9 +23,11 @@ pub const options: listener.Options = listener.Options {
 pub fn handle_call(edit connection: Connection) {
   claim never uses Connection.send except [send, send_error]
 
-  // Only an answer that has just been read can accept or refuse a car, or stop the call.
+  // Only an answer that has just been read can accept or refuse a car, withdraw a vehicle or stop
+  // the call.
   claim never uses Call.accept except [apply_answer]
   claim never uses Call.refuse except [apply_answer]
+  claim never uses Call.withdraw except [apply_answer]
   claim never uses Call.stop except [apply_answer]
   claim before apply_answer(_, answer) { last receive returned heard and identical(heard, answer) }
 
@@ -32,7 +35,7 @@ pub fn handle_call(edit connection: Connection) {
 }
 
 fn run_call(edit connection: Connection) {
-  :start(start) = receive(edit connection)
+  :start(start) = receive(edit connection, has_garage: false)
     else fail Invalid { message: "the first message must be a start" }
   serve(edit connection, start)
 }
@@ -42,6 +45,7 @@ fn serve(edit connection: Connection, start: wire.Start) {
   claim before send(_, call, _) {
     has_catalog(call.ledger.plan, start.options)
       and has_pairings(call.ledger.plan, start.forbidden)
+      and has_listing(call.ledger.garage, call.ledger.plan, start.garage)
       and call.attempts() == start.attempts
   }
 
@@ -58,10 +62,16 @@ fn serve(edit connection: Connection, start: wire.Start) {
     if message is :ask(question) { obeys(question.car, start.options, start.forbidden) }
   }
 
+  // In the same terms, the vehicle that a question names can be its car.
+  claim before send(_, _, message) {
+    if message is :ask(question) { is_listed_for(start.garage, question.vehicle, question.car) }
+  }
+
   hold = updates.hold(start.update)
     else return send_error(edit connection, :busy, "{start.update} already has a call open")
 
-  var call = Call(Plan(start.options, start.forbidden), start.attempts)
+  plan = Plan(start.options, start.forbidden)
+  var call = Call(plan, start.attempts, Garage(plan, start.garage))
   send(edit connection, call, report.started(call, start.update))
   connection.flush()
   connection.idle_timeout = max_pause
@@ -91,8 +101,9 @@ fn pick_cars(edit connection: Connection, edit call: Call) {
 
 // A bad answer gets an error, and the question stands, so that a slip doesn't cost the whole call.
 fn take_answer(edit connection: Connection, edit call: Call) {
+  has_garage = call.ledger.garage.is_listed
   loop {
-    apply_answer(edit call, receive(edit connection)) catch Invalid(e) {
+    apply_answer(edit call, receive(edit connection, has_garage)) catch Invalid(e) {
       send_error(edit connection, :invalid, e.message)
       continue
     }
@@ -110,8 +121,19 @@ fn apply_answer(edit call: Call, answer: wire.FromCaller) {
     succeeds
       and old call.proposal is some(car)
       and call.ledger.accepted == old call.ledger.accepted + [car]
+      and call.follows_booking(old call)
   } else {
     call.ledger.accepted == old call.ledger.accepted
+      and call.ledger.bookings == old call.ledger.bookings
+  }
+
+  // A vehicle is taken out just when the caller withdraws its question, in a call with a garage.
+  claim if answer is :withdraw(withdrawal)
+      and withdrawal.id == asked
+      and call.ledger.garage.is_listed {
+    succeeds and call.follows_withdrawal(old call)
+  } else {
+    identical(call.ledger.withdrawn, old call.ledger.withdrawn)
   }
 
   // A fair refusal or a stop is never turned down.
@@ -150,8 +172,11 @@ fn apply_answer(edit call: Call, answer: wire.FromCaller) {
     :refuse(refusal) if refusal.id == id => {
       call.refuse(call.ledger.plan.find_options(refusal.lacking))
     }
+    :withdraw(withdrawal) if withdrawal.id == id => call.withdraw()
     :stop => call.stop()
-    :accept(_) | :refuse(_) | :start(_) => fail Invalid { message: "question {id} needs an answer" }
+    :accept(_) | :refuse(_) | :withdraw(_) | :start(_) => fail Invalid {
+      message: "question {id} needs an answer",
+    }
   }
 }
 
@@ -193,9 +218,9 @@ fn send_error(edit connection: Connection, code: wire.Code, message: Str) {
   connection.send(wire.error_line(code, message))
 }
 
-fn receive(edit connection: Connection) -> wire.FromCaller {
+fn receive(edit connection: Connection, has_garage: Bool) -> wire.FromCaller {
   connection.mark_idle()  // A shutdown doesn't wait for a caller who has yet to speak.
-  wire.decode(connection.read_line(wire.max_line_size))
+  wire.decode(connection.read_line(wire.max_line_size), has_garage)
 }
 
 pub fn send_goodbye(socket: net.Conn, reason: listener.EndReason) {

@@ -1,23 +1,38 @@
 // The protocol's messages. Each is one line of JSON, whose "type" says which message it is.
 import json { Json }
 import ./call { Ending }
+import ./garage { Listing }
 import ./picker { Attempts, Reason, default_attempts }
 import ./plan { Catalog, Invalid, Name, Named }
 
 pub const max_line_size = 1 << 20
 
-pub type FromCaller = start(Start) | accept(Acceptance) | refuse(Refusal) | stop
+pub type FromCaller =
+  | start(Start)
+  | accept(Acceptance)
+  | refuse(Refusal)
+  | withdraw(Withdrawal)
+  | stop
+
 pub FromCaller is Json { tag = :member("type") }
+
+// The error for an unknown message lists the known ones, and only a garage makes `withdraw` one.
+type WithoutGarage = start(Start) | accept(Acceptance) | refuse(Refusal) | stop
+WithoutGarage is Json { tag = :member("type") }
 
 pub data Start {
   update: Name,
   options: Catalog,
   forbidden: List<Named> = [],
   attempts: Attempts = default_attempts,
+  garage: Listing? = none,
 }
+
+pub Start is Json { null_is_none = false }
 
 pub data Acceptance { id: Int }
 pub data Refusal { id: Int, lacking: Named = Map() }
+pub data Withdrawal { id: Int }
 
 pub type FromServer =
   | started(Started)
@@ -30,16 +45,37 @@ pub type FromServer =
 pub FromServer is Json { tag = :member("type") }
 
 pub data Started { update: Text, total: Int }
-pub data Question { id: Int, car: Named, covered: Int }
-pub data Test { car: Named }
+pub data Question { id: Int, car: Named, vehicle: Name?, covered: Int }
+pub data Test { car: Named, vehicle: Name? }
 pub data Gap { pair: Named, reason: Reason }
-pub data Summary { ending: Ending, tests: Int, refused: Int, covered: Int, gaps: Int, total: Int }
+
+pub data Summary {
+  ending: Ending,
+  tests: Int,
+  vehicles: Int?,
+  refused: Int,
+  covered: Int,
+  gaps: Int,
+  total: Int,
+}
+
 pub data Problem { code: Code, message: Text }
 pub type Code = invalid | busy | too_long | timed_out | full | shutting_down
 
 // An unknown field is an error, or a misspelled "forbidden" would forbid nothing.
-pub fn decode(line: [u8]) -> FromCaller {
-  json.decode_strict<FromCaller>(line) catch e { fail Invalid { message: e.public_message() } }
+fn decode_as<T: Json + Owned>(line: [u8]) -> T {
+  json.decode_strict<T>(line) catch e { fail Invalid { message: e.public_message() } }
+}
+
+pub fn decode(line: [u8], has_garage: Bool) -> FromCaller {
+  if has_garage { return decode_as<FromCaller>(line) }
+
+  match take decode_as<WithoutGarage>(line) {
+    :start(start) => :start(start)
+    :accept(acceptance) => :accept(acceptance)
+    :refuse(refusal) => :refuse(refusal)
+    :stop => :stop
+  }
 }
 
 pub fn encode(message: FromServer) -> Text { "{json.encode(message)}\n" }
