@@ -7,7 +7,7 @@ import ./garage { Garage, every_option }
 import ./ledger {
   Ledger, adds_refusal, adds_withdrawal, can_serve, has_vehicle, is_in_garage, is_ruled_out,
 }
-import ./plan { Car, Option, Pair, Plan, Shortage, contains, is_permitted, needs, wants }
+import ./plan { Car, Option, Pair, Plan, Shortage, contains, is_permitted, needs, pairs_in, wants }
 import ./prospects { Prospects, Worth, chance_of_supply }
 import ./search { Outcome, Space, has_only, is_answer }
 
@@ -100,6 +100,8 @@ pub type Picker {
   target: Pair? = none,  // what the latest car was aimed at
   failed_attempts: Map<Pair, Int> = Map(),
   gaps: Map<Pair, Reason> = Map(),
+  known_possible: Set<Pair> = Set(),   // pairs that have been seen in a permitted car
+  known_in_garage: Set<Pair> = Set(),  // the same, for a car that a listed vehicle can be
   dead_ends: DeadEnds,
   rng: random.Rng = random.new(1),  // The seed is fixed, so that the same call gets the same cars.
 }
@@ -124,6 +126,8 @@ pub spec fn Picker.matches(self, ledger: Ledger) -> Bool {
     })
     and @listed.mirrors(ledger.garage, Set(), @permitted)
     and @left.mirrors(ledger.garage, ledger.withdrawn, @available)
+    and (every pair in @known_possible { is_possible(ledger.plan, pair) })
+    and (every pair in @known_in_garage { can_supply(ledger.garage, ledger.plan, pair) })
     and (every pair, count in @failed_attempts { count <= refusals_with(ledger.refused, pair) })
     and every pair, reason in @gaps { explains(reason, pair, ledger, @attempts) }
 }
@@ -374,24 +378,62 @@ fn Picker.polish(edit self, take car: Car, target: Pair, refused: Set<Car>, amon
   car
 }
 
-// Tells whether it's the plan, the garage or the caller's answers that leave no car with the pair.
 fn Picker.explain_no_car(edit self, target: Pair, ledger: Ledger) -> Reason {
   proved require @matches(ledger) and has_no_car_left(ledger, target)
   claim @matches(ledger)
   claim result != :untried and explains(result, target, ledger, @attempts)
 
+  if ledger.garage.is_listed {
+    @explain_with_garage(target, ledger)
+  } else {
+    @explain_without_garage(target, ledger)
+  }
+}
+
+// Tells whether the plan alone rules the pair out, or it takes the refusals too.
+fn Picker.explain_without_garage(edit self, target: Pair, ledger: Ledger) -> Reason {
+  proved require @matches(ledger)
+    and has_no_car_left(ledger, target)
+    and not ledger.garage.is_listed
+  claim result != :untried and explains(result, target, ledger, @attempts)
+
+  if ledger.refused.is_empty() { return :impossible }
+
+  var budget = @draw_budget()
+  outcome = @permitted.find_car(target, Set(), edit budget, (_, _) => 0.0)
+  @dead_ends.reserve += budget
+  match outcome {
+    :no_car => :impossible
+    :found(_) => :unavailable
+    :undecided => :undecided
+  }
+}
+
+// Tells whether it's the plan, the garage or the caller's answers that leave no car with the pair.
+// Most pairs may be gaps, so each car that's found is made to speak for all of its pairs.
+fn Picker.explain_with_garage(edit self, target: Pair, ledger: Ledger) -> Reason {
+  proved require @matches(ledger) and has_no_car_left(ledger, target)
+  claim @matches(ledger)
+  claim result != :untried and explains(result, target, ledger, @attempts)
+
+  if @known_in_garage.has(target) { return :unavailable }
   if not ledger.refused.is_empty() or not ledger.withdrawn.is_empty() {
     match @find_listed(target) {
-      :found(_) => return :unavailable
+      :found(car) => {
+        @known_in_garage.extend(pairs_in(car))
+        return :unavailable
+      }
       :undecided => return :undecided
       :no_car => {}
     }
   }
 
-  if not ledger.garage.is_listed { return :impossible }
-
+  if @known_possible.has(target) { return :not_in_garage }
   match @find_permitted(target, every_option()) {
-    :found(_) => :not_in_garage
+    :found(car) => {
+      @known_possible.extend(pairs_in(car))
+      :not_in_garage
+    }
     :no_car => :impossible
     :undecided => :undecided
   }
@@ -409,7 +451,8 @@ fn Picker.find_listed(edit self, target: Pair) -> Outcome {
   if @listed.is_settled_by(overall, holders) { return overall }
 
   var budget = @draw_budget()
-  outcome = @listed.search_each(holders, @permitted, target, Set(), edit budget, (_, _) => 0.0)
+  outcome =
+    @listed.search_each(holders, @permitted, target, Set(), edit budget, (_, _) => @rng.float())
   @dead_ends.reserve += budget
   outcome
 }
@@ -418,7 +461,7 @@ fn Picker.find_permitted(edit self, target: Pair, among: BitSet) -> Outcome {
   claim is_answer(result, @permitted, target, Set(), among)
 
   var budget = @draw_budget()
-  outcome = @permitted.find_car(target, Set(), edit budget, (_, _) => 0.0, among: among)
+  outcome = @permitted.find_car(target, Set(), edit budget, (_, _) => @rng.float(), among: among)
   @dead_ends.reserve += budget
   outcome
 }
