@@ -149,21 +149,22 @@ pub fn Fleet.search_each(
   proved require @has_holders(holders, space, pair, refused) and holders.cars.is_empty()
   claim @is_pruned_from(old self, space) and (old self).has_answer(result, space, pair, refused)
 
-  // Those with the fewest options are likely to be easiest, so they come off the end first.
-  var waiting = copy holders.flexible, is_sure = true
-  waiting.sort_by_int(vehicle => -@vehicles[vehicle].count())
-  while waiting.pop() is some(vehicle) {
+  // Those with the fewest options are likely to be easiest, so they come first.
+  var order = copy holders.flexible, exhausted = List<BitSet>(), is_sure = true
+  order.sort_by_int(vehicle => @vehicles[vehicle].count())
+  for at, vehicle in order {
+    if exhausted.any(options => options.has_all(@vehicles[vehicle])) { continue }
     if budget == 0 { return :undecided }
     budget -= 1
 
     // A hard vehicle has to leave something for the others.
-    var share = if waiting.is_empty() { budget } else { budget / 2 }
+    var share = if at == order.size - 1 { budget } else { budget / 2 }
     budget -= share
     outcome = space.find_car(pair, refused, edit share, rank, among: @vehicles[vehicle])
     budget += share
     match outcome {
       :found(_) => return outcome
-      :no_car => waiting.retain(other => not @vehicles[vehicle].has_all(@vehicles[other]))
+      :no_car => exhausted.push(@vehicles[vehicle])
       :undecided => is_sure = false
     }
 
