@@ -45,7 +45,10 @@ pub fn Fleet.new(garage: Garage, space: Space) -> Fleet {
 
   var vehicles = garage.vehicles.map(vehicle => vehicle.options)
   if garage.is_listed {
-    for edit options in vehicles { space.prune(edit options) }
+    // A vehicle that can only be forbidden cars would be searched again for each of its pairs.
+    for edit options in vehicles {
+      if space.has_no_car(options) { options.clear() } else { space.prune(edit options) }
+    }
   }
 
   Fleet { vehicles }

@@ -52,6 +52,12 @@ test "a vehicle that's withdrawn, or can only be forbidden cars, holds no pair" 
   expect holders.cars == [[0, 2, 4, 6]] and holders.flexible == [3]
 }
 
+test "a vehicle holds no pair if it takes a search to see that all its cars are forbidden" {
+  plan = pigeonhole_plan(4, 4)
+  fleet = Fleet(garage_of(plan, [[0, 1, 4, 5, 8, 9]]), Space(plan))
+  expect fleet.vehicles[0].is_empty()
+}
+
 // Every option but the last of each category, in a plan with eight in each.
 fn without_last_options() -> List<Int> { List.filled_by(64, i => i).filter(i => i % 8 != 7) }
 

@@ -294,6 +294,28 @@ fn Space.backtrack(
   outcome
 }
 
+// Returns true if a short search shows that the options make no car at all.
+pub fn Space.has_no_car(self, among: BitSet) -> Bool {
+  claim if result {
+    every car: Car { not can_build(self, among, car) }
+  }
+
+  refused = Set<Car>()
+  var search = Search {
+    space: self,
+    among,
+    refused,
+    budget: trial_dead_ends,
+    skips_left: 0,
+    blame: List.filled(@spans.size, 0),
+    chosen: [],
+    car: List.filled(@spans.size, Option(0)),
+    remaining: List.filled_by(@spans.size, at => Choice { category: at, span: @spans[at] }),
+  }
+
+  search.complete(among, (_, _) => 0.0) is :no_car
+}
+
 fn Space.choices_beside(self, pair: Pair) -> List<Choice> {
   claim are_choices(self, result)
   claim every at, span in @spans {
