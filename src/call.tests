@@ -224,3 +224,16 @@ test "a call without a garage has no vehicle to withdraw" {
   expect call.withdraw() fails Invalid { .. }
   expect call.proposal == [0, 1]
 }
+
+test "with a garage, a pair that's out of attempts and of cars is unavailable" {
+  plan = plan_of([2, 2, 2])
+  call = run(Call(plan, 1, garage_of(plan, [[0, 2, 4]])), _ => false)
+  expect call.gaps().count(gap => gap.reason == :unavailable) == 3
+}
+
+test "a garage doesn't stop a pair from being given up while cars are left" {
+  plan = plan_of([2; 16])
+  call = run(Call(plan, 3, garage_of(plan, [[0], [1]])), _ => false)
+  expect call.ledger.refused.size == 3 * call.ledger.total()
+  expect call.gaps().all(gap => gap.reason == :given_up)
+}

@@ -178,7 +178,10 @@ pub fn Model.check_gaps(self, gaps: [((Int, Int), Reason)]) {
       :impossible => expect cars.is_empty()
       :not_in_garage => expect not cars.is_empty() and listed.is_empty()
       :unavailable => expect not listed.is_empty() and left.is_empty()
-      :given_up => expect cars.count(car => @refused.has(car)) >= @attempts
+      :given_up => {
+        expect cars.count(car => @refused.has(car)) >= @attempts
+        expect @garage is none or @may_be_undecided or not left.is_empty()
+      }
       :undecided => expect @may_be_undecided and not left.any(at => @is_fixed(at))
       :untried => panic("a call that ran to its end can't leave a pair untried")
     }

@@ -100,7 +100,8 @@ pub type Picker {
   target: Pair? = none,  // what the latest car was aimed at
   failed_attempts: Map<Pair, Int> = Map(),
   gaps: Map<Pair, Reason> = Map(),
-  known_possible: Set<Pair> = Set(),   // pairs that have been seen in a permitted car
+  to_review: List<Pair> = [],  // pairs that were given up, and may since have run out of cars
+  known_possible: Set<Pair> = Set(),  // pairs that have been seen in a permitted car
   known_in_garage: Set<Pair> = Set(),  // the same, for a car that a listed vehicle can be
   dead_ends: DeadEnds,
   rng: random.Rng = random.new(1),  // The seed is fixed, so that the same call gets the same cars.
@@ -178,7 +179,13 @@ pub fn Picker.pick(edit self, ledger: Ledger) -> Pick {
     }
   }
 
-  target = @prospects.best_target() else return :finished
+  target = @prospects.best_target() else {
+    // Without a garage, `given_up` stands even if no car is left.
+    if not ledger.garage.is_listed { return :finished }
+    @review(@to_review.pop() else return :finished, ledger)
+    return :set_aside
+  }
+
   @target = target
   holders = @left.holders(@available, target, ledger.refused)
   match @find_car(target, holders, ledger.refused) {
@@ -188,6 +195,20 @@ pub fn Picker.pick(edit self, ledger: Ledger) -> Pick {
   }
 
   :set_aside
+}
+
+// A pair that was given up gets a more telling reason if it turns out that no car is left for it.
+fn Picker.review(edit self, pair: Pair, ledger: Ledger) {
+  proved require @matches(ledger)
+  claim @matches(ledger) and @tracks_all_of(old self)
+
+  if not ledger.missing.has(pair) { return }
+
+  holders = @left.holders(@available, pair, ledger.refused)
+  if @find_car(pair, holders, ledger.refused) is not :no_car { return }
+
+  reason = @explain_no_car(pair, ledger)
+  if reason != :undecided { @set_aside(pair, reason) }
 }
 
 pub fn Picker.note_accepted(edit self, car: Car) {
@@ -227,7 +248,10 @@ pub fn Picker.note_refused(
   target = @target else panic("a refusal follows a pick")
   @failed_attempts.increment(target)
   prove @matches(after)
-  if @failed_attempts.get(target) == @attempts { @set_aside(target, :given_up) }
+  if @failed_attempts.get(target) == @attempts {
+    @set_aside(target, :given_up)
+    @to_review.push(target)
+  }
 }
 
 // Notes a withdrawal that the ledger has just recorded.
