@@ -2,7 +2,7 @@
 // if the ledger allows it.
 import ./garage { Garage }
 import ./ledger { Ledger, adds_withdrawal, is_first_choice, is_ruled_out, is_worth_asking }
-import ./picker { Attempts, Picker, Reason, default_attempts, explains }
+import ./picker { Attempts, Picker, Reason, can_supply, default_attempts, explains }
 import ./plan { Car, Invalid, Option, Pair, Plan, Shortage, needs }
 
 // Every refused car has to be remembered, so this bounds a call's memory.
@@ -214,4 +214,12 @@ pub fn Call.gaps(self) -> List<Gap> {
 
   pairs = @ledger.missing.keys().sorted_by(pair => (pair.low, pair.high))
   pairs.map(pair => Gap { pair, reason: @picker.reason(pair) })
+}
+
+// A caller who accepts every question gets each pair that the garage can supply, unless a search
+// couldn't tell.
+pub proof fn accepting_all_covers_the_garage(call: Call, pair: Pair, reason: Reason) {
+  require call.ending == :finished and call.has_gap(pair, reason)
+  require call.ledger.refused.is_empty() and call.ledger.withdrawn.is_empty()
+  claim reason == :undecided or not can_supply(call.ledger.garage, call.ledger.plan, pair)
 }

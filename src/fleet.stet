@@ -90,6 +90,7 @@ pub spec fn Fleet.has_holders(
 }
 
 pub fn Fleet.holders(self, space: Space, pair: Pair, refused: Set<Car>) -> Holders {
+  require pair.high < space.partners.size
   claim @has_holders(result, space, pair, refused)
 
   var holders = Holders {}
@@ -156,6 +157,16 @@ pub fn Fleet.search_each(
   var order = copy holders.flexible, exhausted = List<BitSet>(), is_sure = true
   order.sort_by_int(vehicle => @vehicles[vehicle].count())
   for at, vehicle in order {
+    invariant @is_pruned_from(old self, space)
+    invariant every options in exhausted { is_answer(:no_car, space, pair, refused, options) }
+    invariant if is_sure {
+      every done in order[..at] {
+        every car: Car {
+          not (is_solution(car, space, pair, refused) and (old self).can_be(done, car))
+        }
+      }
+    }
+
     if exhausted.any(options => options.has_all(@vehicles[vehicle])) { continue }
     if budget == 0 { return :undecided }
     budget -= 1

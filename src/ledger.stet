@@ -110,6 +110,13 @@ pub fn Ledger.vehicle_for(self, car: Car) -> Size? {
 
   var first: Size? = none
   for number, vehicle in @garage.vehicles {
+    invariant if first is some(found) { found < number and can_serve(self, found, car) }
+    invariant every other: Size {
+      if other < number and can_serve(self, other, car) {
+        not @booked.has(other) and first is some(found) and found <= other
+      }
+    }
+
     if not car.all(option => vehicle.options.has(option)) or @withdrawn.has(number) { continue }
     if @booked.has(number) { return number }
     if first is none { first = number }

@@ -188,13 +188,29 @@ pub fn Picker.pick(edit self, ledger: Ledger) -> Pick {
 
   @target = target
   holders = @left.holders(@available, target, ledger.refused)
-  match @find_car(target, holders, ledger.refused) {
+  spec before = @left
+  outcome = @find_car(target, holders, ledger.refused)
+  if outcome is :undecided {
+    proof leaves_no_fixed_vehicle(before, @available, ledger, target)
+  }
+
+  match take outcome {
     :found(car) => return :car(@best_car(car, target, holders, ledger.refused))
     :no_car => @set_aside(target, @explain_no_car(target, ledger))
     :undecided => @set_aside(target, :undecided)
   }
 
   :set_aside
+}
+
+proof fn leaves_no_fixed_vehicle(fleet: Fleet, space: Space, ledger: Ledger, pair: Pair) {
+  require fleet.mirrors(ledger.garage, ledger.withdrawn, space)
+  require fleet.has_answer(:undecided, space, pair, ledger.refused)
+  require every car: Car {
+    if is_permitted(ledger.plan, car) and not space.allows(car) { is_ruled_out(ledger, car) }
+  }
+
+  claim has_no_fixed_vehicle_left(ledger, pair)
 }
 
 // A pair that was given up gets a more telling reason if it turns out that no car is left for it.

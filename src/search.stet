@@ -147,12 +147,35 @@ pub fn Space.only_car(self, options: BitSet) -> Car? {
     }
   }
 
-  claim if result is some(only) { is_within(only, options) }
+  claim if result is some(only) {
+    is_within(only, options) and every option: Option {
+      if option < @partners.size and options.has(option) { only.has(option) }
+    }
+  }
 
   var only = List<Option>()
-  for span in @spans {
+  for at, span in @spans {
+    invariant only.size == at and is_within(only, options)
+    invariant every other, category in @categories {
+      if category < at and options.has(other) { only[category] == other }
+    }
+
+    prove every car: Car {
+      if @allows(car) and is_within(car, options) { span.has(car[at]) and options.has(car[at]) }
+    }
+
     option = try options.first_from(span.from)
-    if options.first_from(option + 1) is some(next) and next < span.to { return none }
+    if options.first_from(option + 1) is some(next) and next < span.to {
+      prove @categories[option] == at and @categories[next] == at
+      prove every car: Car {
+        if @allows(car) {
+          every each in car { each == car[at] or not span.has(each) }
+        }
+      }
+
+      return none
+    }
+
     only.push(Option(option))
   }
 
@@ -160,8 +183,10 @@ pub fn Space.only_car(self, options: BitSet) -> Car? {
 }
 
 pub spec fn has_only(car: [Option], options: BitSet) -> Bool {
-  every option: Option {
-    if options.has(option) { car.has(option) }
+  every option: Int {
+    if options.has(option) {
+      any each in car { each == option }
+    }
   }
 }
 
@@ -173,16 +198,40 @@ pub fn Space.prune(self, edit options: BitSet) {
   }
 
   loop {
+    invariant (old options).has_all(options)
+    invariant every car: Car {
+      if @allows(car) and is_within(car, old options) { is_within(car, options) }
+    }
+
     before = options.count()
-    for span in @spans { options.retain_all(@supported_by(span, options)) }
+    for category in 0..@spans.size {
+      invariant (old options).has_all(options)
+      invariant every car: Car {
+        if @allows(car) and is_within(car, old options) { is_within(car, options) }
+      }
+
+      options.retain_all(@supported_by(category, options))
+    }
+
     if options.count() == before { return }
   }
 }
 
-// Returns those of the options that are in the span, and all that can go with one of them.
-fn Space.supported_by(self, span: Span, options: BitSet) -> BitSet {
+// Returns those of the options that are in the category, and all that can go with one of them.
+fn Space.supported_by(self, category: Size, options: BitSet) -> BitSet {
+  claim every car: Car {
+    if @allows(car) and is_within(car, options) { is_within(car, result) }
+  }
+
+  span = @spans[category]
   var supported = BitSet()
   for option in span.from..span.to {
+    invariant every car: Car {
+      if @allows(car) and is_within(car, options) and car[category] < option {
+        is_within(car, supported)
+      }
+    }
+
     if options.has(option) {
       supported.add(option)
       supported.add_all(@partners[option])
