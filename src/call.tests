@@ -144,6 +144,34 @@ test "the list is short" {
   expect list_length([10; 20]) <= 200
 }
 
+// How many cars it takes to always pick the one with the most new pairs.
+fn greedy_length(cars: [List<Int>]) -> Int {
+  var new_pairs = cars.map(car => { car.flat_map(a => car.filter(b => a < b).map(b => (a, b))) })
+
+  var length = 0
+  loop {
+    best = Set.of(new_pairs.max_by(pairs => pairs.size) else return length)
+    for edit pairs in new_pairs { pairs.retain(pair => not best.has(pair)) }
+    new_pairs.retain(pairs => not pairs.is_empty())
+    length += 1
+  }
+}
+
+test "the list from fixed vehicles is about as short as a greedy one" {
+  sizes: List<Int> = each([5, 4, 6, 8, 3, 3, 2, 3], List.filled(13, 3))
+  variety = each(0.3, 1.0)  // the chance that a vehicle doesn't just take a category's first option
+  var rng = random.new(1)
+  vehicles = List.filled_by(each(60, 500), _ => {
+    List.filled_by(sizes.size, at => {
+      sizes[..at].sum() + if rng.chance(variety) { rng.below(sizes[at]) } else { 0 }
+    })
+  })
+
+  plan = plan_of(sizes)
+  call = run(Call(plan, garage: garage_of(plan, vehicles)), _ => true)
+  expect call.ledger.accepted.size * 10 <= greedy_length(vehicles) * 11
+}
+
 test "a refusal can't blame three options" {
   var call = Call(plan_of([1, 1, 1]))
   expect call.next_car() == [0, 1, 2]

@@ -5,7 +5,7 @@ import random
 import tasks
 import server/listener
 import server/scenarios { checkpoint, close, send_sigterm, wait, write_bytes }
-import ./helpers { Model, World, random_world }
+import ./helpers { Model, World, random_vehicles, random_world }
 import ./picker { Reason }
 
 fn with_server(scenario: fn()) {
@@ -353,6 +353,19 @@ const awkward_names: List<Text> = [
   "\u{1f697}".repeat(25),
 ]
 
+fn vehicle_name(at: Int) -> Text {
+  if at < awkward_names.size { awkward_names[at] } else { "vehicle {at}" }
+}
+
+// Returns the number of the vehicle that a line names. A call without a garage has vehicle 0.
+fn read_vehicle(line: Str, model: Model) -> Int {
+  name = json.parse(line).at("vehicle").opt_text()
+  expect (name is none) == (model.garage is none)
+  garage = model.garage else return 0
+  List.filled_by(garage.size, at => vehicle_name(at)).find_where(each => each == name)
+    else panic("a vehicle wasn't listed")
+}
+
 // A category's name and an option's name for each of a world's options.
 type Names { options: List<(Text, Text)> }
 
@@ -373,17 +386,33 @@ fn Names.read(self, line: Str, member: Str) -> List<Int> {
   })
 }
 
+fn by_category(options: [(Text, Text)]) -> Map<Text, List<Text>> {
+  var lists = Map<Text, List<Text>>()
+  for (category, name) in options { lists.get_or_insert(category, []).push(name) }
+  lists
+}
+
+fn Names.garage_member(self, model: Model) -> Text {
+  vehicles = model.garage else return ""
+  var garage = Map<Text, Map<Text, List<Text>>>()
+  for at, vehicle in vehicles {
+    garage[vehicle_name(at)] = by_category(vehicle.map(option => @options[option]))
+  }
+
+  "\"garage\":{json.encode(garage)},"
+}
+
 fn Names.start(self, update: Str, model: Model, edit rng: random.Rng) -> Text {
-  var catalog = Map<Text, List<Text>>()
-  for (category, name) in @options { catalog.get_or_insert(category, []).push(name) }
+  catalog = by_category(@options)
   forbidden =
     model.world.forbidden.map(((a, b)) => @write(if rng.chance(0.5) { [a, b] } else { [b, a] }))
   "\{\"type\":\"start\",\"update\":\"{update}\",\"attempts\":{model.attempts},"
+    + @garage_member(model)
     + "\"options\":{json.encode(catalog)},\"forbidden\":[{forbidden.join(",")}]}"
 }
 
 // Runs a call with random answers, and checks every line against the model.
-fn check_random_call(update: Str, seed: u64) {
+fn check_random_call(update: Str, seed: u64, has_garage: Bool = false) {
   var rng = random.new(seed)
   var model = Model {
     world: random_world(edit rng),
@@ -391,6 +420,7 @@ fn check_random_call(update: Str, seed: u64) {
     may_be_undecided: false,
   }
 
+  if has_garage { model.garage = random_vehicles(model.world, edit rng) }
   names = Names(model.world, edit rng)
   opening = send(update, names.start(update, model, edit rng))
   total = json.parse(opening[0]).at("total").int()
@@ -401,8 +431,15 @@ fn check_random_call(update: Str, seed: u64) {
     id = json.parse(question).at("id").int()
     model.check_proposal(car)
     model.check_counts(total, json.parse(question).at("covered").int())
-    if rng.chance(0.6) {
+    vehicle = read_vehicle(question, model)
+    model.check_vehicle(car, vehicle)
+    expect id == model.accepted.size + model.refused.size + model.withdrawn.size + 1
+    if has_garage and rng.chance(0.2) {
+      model.withdrawn.push(vehicle)
+      lines = send(update, withdraw(id))
+    } else if rng.chance(0.6) {
       model.accepted.push(car)
+      model.bookings.push(vehicle)
       lines = send(update, accept(id))
     } else {
       lacking = rng.sample(car, if rng.chance(0.3) { rng.between(1, 2) } else { 0 })
@@ -420,6 +457,7 @@ fn check_report(lines: [Text], model: Model, names: Names) {
   gaps = model.missing().size
   total = model.world.pairs().size
   expect lines[..tests].map(line => names.read(line, "car")) == model.accepted
+  expect lines[..tests].map(line => read_vehicle(line, model)) == model.bookings
   model.check_gaps(lines[tests..tests + gaps].map(line => {
     [low, high] = names.read(line, "pair") else panic("a gap should name two options")
     (
@@ -428,8 +466,10 @@ fn check_report(lines: [Text], model: Model, names: Names) {
     )
   }))
 
+  vehicles = if model.garage is none { "" } else { "\"vehicles\":{Set.of(model.bookings).size}," }
   expect lines[tests + gaps..] == [
-    "\{\"type\":\"done\",\"ending\":\"finished\",\"tests\":{tests},\"refused\":{model.refused.size},"
+    "\{\"type\":\"done\",\"ending\":\"finished\",\"tests\":{tests},{vehicles}"
+      + "\"refused\":{model.refused.size},"
       + "\"covered\":{total - gaps},\"gaps\":{gaps},\"total\":{total}}",
     "(closed)",
   ]
@@ -441,6 +481,15 @@ test "calls with awkward names, side by side, each agree with the model" (seeds:
 
   with_server(() => {
     _ = tasks.map_index(3, i => check_random_call("ota-{i}", seeds[i]))
+  })
+}
+
+test "calls with garages, side by side, each agree with the model" (seeds: [u64; 3])
+    with scenarios {
+  set_time_limit(120s)
+
+  with_server(() => {
+    _ = tasks.map_index(3, i => check_random_call("ota-{i}", seeds[i], has_garage: true))
   })
 }
 
