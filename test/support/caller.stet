@@ -8,12 +8,16 @@ import server/listener
 
 pub type Named = Map<Text, Text>
 
+// For each vehicle, its lists by category.
+pub type Garage = Map<Text, Map<Text, List<Text>>>
+
 data Start {
   kind: Text = "start",
   update: Text,
   options: Map<Text, List<Text>>,
   forbidden: List<Named>,
   attempts: Int,
+  garage: Garage?,
 }
 
 Start is Json { kind as "type" }
@@ -59,14 +63,20 @@ pub fn pigeonholes(categories: Int, size: Int) -> List<Named> {
 }
 
 // Categories and options are named by their positions.
-pub fn start_line(update: Str, sizes: [Int], forbidden: [Named], attempts: Int = 10) -> Text {
+pub fn start_line(
+  update: Str,
+  sizes: [Int],
+  forbidden: [Named],
+  attempts: Int = 10,
+  garage: Garage? = none,
+) -> Text {
   var options = Map<Text, List<Text>>()
   for at, size in sizes { options["{at}"] = List.filled_by(size, i => "{i}") }
-  json.encode(Start { update, options, forbidden, attempts }) + "\n"
+  json.encode(Start { update, options, forbidden, attempts, garage }) + "\n"
 }
 
 // A category and an option, and then a later category and an option.
-type Pair = (Int, Int, Int, Int)
+pub type Pair = (Int, Int, Int, Int)
 
 fn number(text: Str) -> Int { text.to_int() else panic("a name isn't a number") }
 
@@ -75,7 +85,7 @@ fn to_pair(named: Named) -> Pair {
   (number(a.key), number(a.value), number(b.key), number(b.value))
 }
 
-fn pairs_in(car: [Int]) -> List<Pair> {
+pub fn pairs_in(car: [Int]) -> List<Pair> {
   var pairs = List<Pair>()
   for b in 0..car.size {
     for a in 0..b { pairs.push((a, car[a], b, car[b])) }
@@ -84,9 +94,15 @@ fn pairs_in(car: [Int]) -> List<Pair> {
   pairs
 }
 
+fn can_be(garage: Garage, vehicle: Str, car: [Int]) -> Bool {
+  lists = garage.get(vehicle) else return false
+  lists.all((category, names) => names.has("{car[number(category)]}"))
+}
+
 pub data Report is Json { tests: Int, refused: Int, covered: Int, gaps: Int, total: Int }
 
-// Runs one call to its end, and checks every line against the rules.
+// Runs one call to its end, and checks every line against the rules. If there's a `reason`, every
+// gap has to have it.
 pub fn call(
   port: net.Port,
   update: Str,
@@ -94,10 +110,12 @@ pub fn call(
   forbidden: [Named],
   can_supply: fn([Int]) -> Bool,
   attempts: Int = 10,
+  garage: Garage? = none,
+  reason: Str? = none,
 ) -> Report {
   socket = net.connect("127.0.0.1", port)
   var connection = listener.wrap_outgoing(socket.id(), 120s)
-  connection.send(start_line(update, sizes, forbidden, attempts))
+  connection.send(start_line(update, sizes, forbidden, attempts, garage))
 
   banned = Set.of(forbidden.map(named => to_pair(named)))
   total = (sizes.sum().pow(2) - sizes.sum(size => size * size)) / 2 - banned.size
@@ -114,6 +132,9 @@ pub fn call(
         check(not pairs.any(pair => banned.has(pair)), "a car has a forbidden pairing")
         check(not pairs.all(pair => covered.has(pair)), "a car covers nothing new")
         check(not refused.has(car), "a refused car came back")
+        if garage is some(vehicles) {
+          check(can_be(vehicles, message.at("vehicle").text(), car), "a vehicle can't be its car")
+        }
 
         is_available = can_supply(car)
         answer = if is_available { "accept" } else { "refuse" }
@@ -129,6 +150,7 @@ pub fn call(
       "gap" => {
         pair = to_pair(message.at("pair").decode<Named>())
         check(not covered.has(pair) and not banned.has(pair) and gaps.add(pair), "a gap is wrong")
+        check(reason is none or reason == message.at("reason").text(), "a gap's reason is wrong")
       }
       "done" => {
         report = Report {
