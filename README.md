@@ -2,7 +2,8 @@
 
 A TCP server that picks a short list of test cars in which every pair of options appears. You send
 the options and the forbidden pairings. It proposes one car at a time, asks whether you can supply
-it, works around your refusals, and ends with the test list and the pairs that are still missing.
+it, works around your refusals, and ends with the test list and the pairs that are still missing. If
+you list your garage, it also says which vehicle to book for each test, and what the garage lacks.
 
     stet build
     tmp/main --listen 127.0.0.1:9000
@@ -31,27 +32,58 @@ those that are in a car that you've accepted. At the end, `covered + gaps = tota
 
 | You send | To |
 |-|-|
-| `start` | Begin. `forbidden` is optional. So is `"attempts":10`, the number of unexplained refusals after which the server stops aiming at a pair. |
+| `start` | Begin. `forbidden` and `garage` are optional. So is `"attempts":10`, the number of unexplained refusals after which the server stops aiming at a pair. |
 | `accept` | Add the car to the test list. |
 | `refuse` | Turn the car down. If you know why, name one or two of its options, as in `"lacking":{"engine":"v8"}`, and you won't be asked for another car that has that option or pair. That saves many questions. |
+| `withdraw` | With a garage, take the question's vehicle out for the rest of the call. It isn't a refusal, so it uses no attempt, and you may be asked for the same car in another vehicle. That vehicle's accepted tests stand. |
 | `stop` | Get the report now, in place of answering: `{"type":"stop"}`. |
 
 | A gap's `reason` | Meaning |
 |-|-|
 | `impossible` | Every car with this pair has a forbidden pairing. |
-| `unavailable` | There are permitted cars with this pair, but your refusals leave none of them. |
+| `not_in_garage` | There are permitted cars with this pair, but no vehicle that you listed, withdrawn or not, can be one. These are your shopping list. |
+| `unavailable` | There are permitted cars with this pair, in your garage if you gave one, but your refusals and withdrawals leave none of them. |
 | `given_up` | You refused `attempts` cars that were aimed at it. Another might be available. |
-| `undecided` | The pairings are so tangled that the search couldn't tell whether a car is left, or else whether it's the plan or your refusals that leave none. The call's hard pairs share one budget, so a car may well exist. |
+| `undecided` | The pairings are so tangled that the search couldn't tell whether a car is left, or else whether it's the plan, the garage or your answers that leave none. The call's hard pairs share one budget, so a car may well exist, though not in a fixed vehicle that's left. |
 | `untried` | The call ended first: its `ending` is `stopped` or `too_many_refusals`. |
 
 An error is `{"type":"error","code":…,"message":…}`. After an `invalid` answer, the question still
 stands. Any other error closes the connection: an `invalid` start, `busy` (that update already has a
 call open), `too_long`, `timed_out`, `full` or `shutting_down`.
 
-**Limits:** 2 to 64 categories, 512 options in all, names of 1 to 100 bytes, lines of 1 MiB, and
-100,000 refusals in a call. You may be silent for a minute before your `start`. After it, you may
-pause for 15 minutes at a time, before an answer or while you read the report. With 64 categories of
-8 options, it covers the 129,024 pairs with about 175 cars, in about a second.
+**Limits:** 2 to 64 categories, 512 options in all, 5,000 vehicles, names of 1 to 100 bytes, lines
+of 1 MiB (the whole garage is in one), and 100,000 refusals in a call. You may be silent for a
+minute before your `start`. After it, you may pause for 15 minutes at a time, before an answer or
+while you read the report. With 64 categories of 8 options, it covers the 129,024 pairs with about
+175 cars, in about a second.
+
+## A call with a garage
+`garage` gives each vehicle's name, and what it can be set up as. A vehicle can be any car that
+takes each option from its lists, and a category that's left out allows all its options. Here A can
+be set up for either region. B is *fixed*, since it has no choice in any category.
+
+    > {"type":"start","update":"ota-2","options":{"engine":["ev","v8"],"region":["EU","US"]},"garage":{"A":{"engine":["ev"]},"B":{"engine":["ev"],"region":["US"]}}}
+    {"type":"started","update":"ota-2","total":4}
+    {"type":"ask","id":1,"car":{"engine":"ev","region":"EU"},"vehicle":"A","covered":0}
+    > {"type":"accept","id":1}
+    {"type":"ask","id":2,"car":{"engine":"ev","region":"US"},"vehicle":"A","covered":1}
+    > {"type":"withdraw","id":2}
+    {"type":"ask","id":3,"car":{"engine":"ev","region":"US"},"vehicle":"B","covered":1}
+    > {"type":"accept","id":3}
+    {"type":"test","car":{"engine":"ev","region":"EU"},"vehicle":"A"}
+    {"type":"test","car":{"engine":"ev","region":"US"},"vehicle":"B"}
+    {"type":"gap","pair":{"engine":"v8","region":"EU"},"reason":"not_in_garage"}
+    {"type":"gap","pair":{"engine":"v8","region":"US"},"reason":"not_in_garage"}
+    {"type":"done","ending":"finished","tests":2,"vehicles":2,"refused":0,"covered":2,"gaps":2,"total":4}
+
+Of the vehicles that can be the car and aren't withdrawn, a question names the first listed that's
+already in an accepted test, or else the first listed. A refusal is of the car, whichever vehicle
+could be it. `vehicles` counts the different vehicles in the tests, and `total` doesn't depend on
+the garage.
+
+An unknown or repeated category or option, an empty list or a repeated vehicle makes the start
+`invalid`, and the message names the vehicle. Vehicles may be alike, and one that can only be
+forbidden cars is just never offered.
 
 ## What's proved and what's tested
 The proofs run from your message, once its JSON has been read, to each reply before it's written as
@@ -61,31 +93,45 @@ JSON. They say what's true of a reply that's sent, and not that one always comes
 - **Your plan.** It's rejected just when its options or pairings make no sense or are over the
   limits. Otherwise the call has exactly your options and your forbidden pairings, and each car and
   pair is sent under the names that you gave.
+- **Your garage.** It's rejected just when a list is empty, repeats an option or names something
+  that isn't in the plan, or there are too many vehicles. Otherwise the call has exactly your
+  vehicles, in your order.
+- **The vehicles.** A question names a vehicle that can be its car and that you haven't withdrawn,
+  chosen by the rule above, and its test names the same one. Without a garage, no reply has a
+  `vehicle` or `vehicles`.
 - **Your answers.** A car joins the list just when you accept its question. A refusal rules out that
   car and those that have what it names as `lacking`, and no others, for the rest of the call. A
-  fair answer is never turned down, and an `invalid` one changes nothing.
+  withdrawal takes out that question's vehicle for good, and changes no test or refusal. A fair
+  answer is never turned down, and an `invalid` one changes nothing.
 - **The numbers.** `total`, `covered` in each question and the counts in `done` are exact, and only
   accepted cars count as coverage.
 - **The report.** It lists each accepted car in order, and then each pair that's still missing,
   once. If the call `finished`, no gap is `untried`.
-- **The reasons.** No permitted car has an `impossible` pair. Some have an `unavailable` one, and
-  your refusals rule them all out. You refused at least `attempts` cars that had a `given_up` one.
+- **The reasons.** No permitted car has an `impossible` pair. Some have a `not_in_garage` one, and
+  no listed vehicle can be any of them. Some that you could have supplied have an `unavailable` one,
+  and your refusals and withdrawals rule them all out. You refused at least `attempts` cars that had
+  a `given_up` one. No fixed vehicle that's left could cover an `undecided` one.
+- **Accepting everything.** If you do, and the call finishes, each pair that your garage can supply
+  in a permitted car is covered or `undecided`.
 - **Other calls.** A call only starts once it's been given its update. The table of open calls never
   gives out one that's taken, and taking or freeing one leaves the others as they were.
 
 **Checked on every proposal,** by a check that's proved to be right and that no proposal can skip:
 the car has one option from each category, has no forbidden pairing, covers a new pair, hasn't been
-refused, and has nothing that you said you lack. Choosing the pair to aim at and improving the car
-are only tested. If they ever gave a bad car, the connection would be dropped and the car wouldn't
-be sent.
+refused, has nothing that you said you lack, and fits a vehicle that's left. Choosing the pair to
+aim at and improving the car are only tested. If they ever gave a bad car, the connection would be
+dropped and the car wouldn't be sent.
 
 **Only tested,** mostly against a model that lists every car:
 - Reading and writing the JSON, errors, time limits, the other size limits and shutting down.
 - That a call ends, and keeps its update until then and no longer.
 - That every call goes through that one table, and so that a second call for an update is `busy`.
-- That pairs get covered at all. The proofs would let any pair be `undecided`, and only tests show
-  that this takes a search that ran out of budget.
-- That the refusals behind `given_up` were unexplained ones of cars aimed at that pair.
+- That pairs get covered at all, other than by fixed vehicles. The proofs would let any other pair
+  be `undecided`, and only tests show that this takes a search that ran out of budget.
+- That the refusals behind `given_up` were unexplained ones of cars aimed at that pair, and that a
+  finished call with a garage doesn't say `given_up` once it can tell that no car is left.
+- That the list from fixed vehicles is about as short as always taking the one with the most new
+  pairs. On the tests' random garages, it's at most a tenth longer.
 - That calls which run side by side get the replies that they'd get alone. They do share the
   machine, so one can slow another.
 
