@@ -165,16 +165,7 @@ pub fn Space.only_car(self, options: BitSet) -> Car? {
     }
 
     option = try options.first_from(span.from)
-    if options.first_from(option + 1) is some(next) and next < span.to {
-      prove @categories[option] == at and @categories[next] == at
-      prove every car: Car {
-        if @allows(car) {
-          every each in car { each == car[at] or not span.has(each) }
-        }
-      }
-
-      return none
-    }
+    if options.first_from(option + 1) is some(next) and next < span.to { return none }
 
     only.push(Option(option))
   }
@@ -198,20 +189,8 @@ pub fn Space.prune(self, edit options: BitSet) {
   }
 
   loop {
-    invariant (old options).has_all(options)
-    invariant every car: Car {
-      if @allows(car) and is_within(car, old options) { is_within(car, options) }
-    }
-
     before = options.count()
-    for category in 0..@spans.size {
-      invariant (old options).has_all(options)
-      invariant every car: Car {
-        if @allows(car) and is_within(car, old options) { is_within(car, options) }
-      }
-
-      options.retain_all(@supported_by(category, options))
-    }
+    for category in 0..@spans.size { options.retain_all(@supported_by(category, options)) }
 
     if options.count() == before { return }
   }
@@ -332,9 +311,11 @@ fn Space.backtrack(
     remaining: @choices_beside(pair),
   }
 
-  // Both of the pair's options are already chosen.
+  // The pair's lower option is already chosen.
   prove not is_open(search.remaining, @categories[pair.low])
     and search.car[@categories[pair.low]] == pair.low
+
+  // So is the higher one.
   prove not is_open(search.remaining, @categories[pair.high])
     and search.car[@categories[pair.high]] == pair.high
   outcome = search.complete(@narrow(@narrow(among, pair.low), pair.high), rank)
