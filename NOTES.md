@@ -1,20 +1,17 @@
 # Notes
 
 ## Open questions
-- **Should a `start` with a garage be allowed more than 1 MiB?** The ticket doesn't change the limit
-  on a line, so we keep it. That leaves about 200 bytes each for 5,000 vehicles, which is enough for
-  8 categories with short names. A longer garage gets `too_long`.
-- **With a garage, what's the reason for a pair that has used up its attempts and has no car left?**
-  Both `given_up` and `unavailable` are true of it. The ticket gives a gap that no car is left for
-  one of three reasons, so a call that finishes says `unavailable`. Without a garage it's still
-  `given_up`.
-- **Should a call that's stopped still get the whole shopping list?** We take it that `stop` still
-  reports at once. A pair that the server hadn't reached is `untried`, even if no vehicle has it.
+- **Should a car in `tested` be listed if it covers no pair that the cars before it don't?** The
+  ticket says that every car that's brought counts as accepted, but SPEC.md and rule 2 say that each
+  accepted car covers a new pair. We keep the rule. Such a car, a repeat for instance, is checked
+  like any other and then left out: it isn't among the tests, and doesn't book its vehicle. The start
+  is still valid, and no coverage is lost.
 
 ## Rules that must always hold
 1. I'm never asked for a car that contains a pairing that I forbade.
-2. Every car that I accept covers at least one pair that no earlier accepted car covered.
-3. The coverage counts are exact, and only the cars that I accepted count.
+2. Every car that I accept covers at least one pair that no earlier accepted car covered. That goes
+   for the cars that I bring too, which count as accepted before the first question.
+3. The coverage counts are exact, and only the cars that I accepted or brought count.
 4. Once I've refused a car, I'm never asked for it again in that call, in any vehicle, nor for any
    car with an option or a pair that I said I lack.
 5. Every pair that I didn't forbid ends up either in a listed test or in a listed gap, and the
@@ -25,22 +22,30 @@
 8. If I accept every question, each pair that the garage can supply in a permitted car is covered,
    unless it's `undecided`.
 9. A pair is never `undecided` while a fixed vehicle that's left could cover it.
+10. A pair in a car that I've brought is never reported as a gap.
 
 ## Other rules
-- The same plan, the same garage and the same answers get the same cars and vehicles.
-- The test list has every accepted car, in the order of acceptance. Gaps follow the plan's order.
+- The same `start` and the same answers get the same cars and vehicles.
+- The test list has every accepted car, in the order of acceptance, so those that were brought come
+  first. Gaps follow the plan's order.
 - Names are compared byte for byte, and two categories may use the same name for an option.
 - An unknown field, or a category or option that's listed twice, is an error. A pairing that's
   forbidden twice counts once.
 - `"garage":{}` is a garage with no vehicles, and `"garage":null` is an error.
+- `"tested":[]` is the same as none. `"tested":null` is an error, and so is `"vehicle":null` in an
+  entry. A fault in the plan or the garage is reported before an entry that breaks the rules.
 - A vehicle that leaves out a category of just one option has no choice there, so it can be fixed.
 - A forbidden pairing is never a gap.
 - If no car is left for a pair, but the search can't tell which reason comes first, the gap is
   `undecided`. So `not_in_garage` always means that some permitted car has the pair.
+- With a garage, a pair that's out of attempts and has no car left is `unavailable` in a call that
+  finishes. Without a garage it's `given_up`.
+- `stop` reports at once. A pair that the server hadn't reached is `untried`, even if no vehicle has
+  it, so only a call that finishes has the whole shopping list.
 - A refusal with `lacking` doesn't use up an attempt, and doesn't undo an earlier acceptance.
 - A withdrawn vehicle still counts in `vehicles` if it's in a test.
 - A pair that was given up or left undecided still counts as covered if a later car has it.
 - The time limits count silence. Anything that arrives restarts them, even a blank line.
-- A call that's cut off, times out or meets a shutdown can't be resumed, and gets no report. Its
-  update is free again once the server notices, which can take until its next question, or 15
-  minutes if the caller just vanished.
+- A call that's cut off, times out or meets a shutdown gets no report. A new call can bring its
+  accepted cars, but not its refusals or withdrawals. Its update is free again once the server
+  notices, which can take until its next question, or 15 minutes if the caller just vanished.
