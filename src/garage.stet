@@ -99,6 +99,26 @@ pub fn Garage.new(plan: Plan, listing: Listing?) -> Garage {
   Garage { vehicles: listed.map((name, lists) => Vehicle(plan, name, lists)), is_listed: true }
 }
 
+// Returns the vehicle of that name, which has to be able to be the car.
+pub fn Garage.find_vehicle(self, name: Name?, car: [Option]) -> Size {
+  claim succeeds == any vehicle: Size { @can_be(vehicle, car) and @vehicles[vehicle].name == name }
+  claim if succeeds { @can_be(result, car) and @vehicles[result].name == name }
+
+  @vehicles.find_where(vehicle => {
+    vehicle.name == name and car.all(option => vehicle.options.has(option))
+  }) else fail Invalid { message: @why_not(name) }
+}
+
+fn Garage.why_not(self, name: Name?) -> Text {
+  if not @is_listed { return "this call has no garage" }
+  given = name else return "the car needs a vehicle"
+  if @vehicles.any(vehicle => vehicle.name == name) {
+    "vehicle {given} can't be this car"
+  } else {
+    "there is no vehicle {given}"
+  }
+}
+
 fn Vehicle.new(plan: Plan, name: Name, lists: Catalog) -> Vehicle {
   claim succeeds == are_lists(plan, lists)
   claim if succeeds {

@@ -316,6 +316,23 @@ pub fn Plan.permits(self, car: [Option]) -> Bool {
   not pairs_in(car).any(pair => @forbidden.has(pair))
 }
 
+// The categories may be named in any order.
+pub fn Plan.find_car(self, named: Named) -> Car {
+  claim succeeds == any car: Car { is_permitted(self, car) and are_called(self, car, named) }
+  claim if succeeds {
+    is_permitted(self, result) and are_called(self, result, named)
+  }
+
+  options = @find_options(named)
+  car = List.filled_by(@categories.size, at => {
+    options.first_where(option => @options[option].category == at)
+      else fail Invalid { message: "the car has no {@categories[at].name}" }
+  })
+
+  if not @permits(car) { fail Invalid { message: "the car has a forbidden pairing" } }
+  car
+}
+
 // Rule 1 in the caller's own terms, with no numbers: the car has one of the catalog's options from
 // each category, and lacks at least one half of each forbidden pairing.
 pub spec fn obeys(car: Named, catalog: Catalog, forbidden: [Named]) -> Bool {

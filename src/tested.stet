@@ -1,0 +1,61 @@
+// The cars that an engineer has already tested, and brings to a call.
+import ./garage { Garage }
+import ./plan { Car, Invalid, Name, Named, Plan, are_called, is_permitted }
+
+// An entry of `tested` as it's submitted. One whose JSON can't be read waits its turn to be
+// rejected, since the error has to point to the first bad entry.
+pub type Entry = readable(NamedTest) | unreadable(Invalid)
+
+pub data NamedTest { car: Named, vehicle: Name? = none }
+pub data Test { car: Car, vehicle: Size }
+
+// The plan permits the car, and the vehicle can be it.
+pub spec fn fits(test: Test, plan: Plan, garage: Garage) -> Bool {
+  is_permitted(plan, test.car) and garage.can_be(test.vehicle, test.car)
+}
+
+spec fn stands_for(test: Test, entry: Entry, plan: Plan, garage: Garage) -> Bool {
+  entry is :readable(named)
+    and fits(test, plan, garage)
+    and are_called(plan, test.car, named.car)
+    and garage.vehicles[test.vehicle].name == named.vehicle
+}
+
+// These are exactly the entries' cars and vehicles, in their order.
+pub spec fn has_entries(tests: [Test], entries: [Entry], plan: Plan, garage: Garage) -> Bool {
+  tests.size == entries.size
+    and every at, test in tests { stands_for(test, entries[at], plan, garage) }
+}
+
+pub fn find_tests(plan: Plan, garage: Garage, entries: [Entry]) -> List<Test> {
+  // The list is accepted just when each entry makes sense, and nothing in it is lost or added.
+  claim succeeds == every entry in entries {
+    any test: Test { stands_for(test, entry, plan, garage) }
+  }
+
+  claim if succeeds { has_entries(result, entries, plan, garage) }
+
+  var tests = List<Test>()
+  for at, entry in entries {
+    test = Test(plan, garage, entry) catch Invalid(e) {
+      fail Invalid { message: "tested entry {at + 1}: {e.message}" }
+    }
+
+    tests.push(test)
+  }
+
+  tests
+}
+
+fn Test.new(plan: Plan, garage: Garage, entry: Entry) -> Test {
+  claim succeeds == any test: Test { stands_for(test, entry, plan, garage) }
+  claim if succeeds { stands_for(result, entry, plan, garage) }
+
+  match entry {
+    :readable(named) => {
+      car = plan.find_car(named.car)
+      Test { car, vehicle: garage.find_vehicle(named.vehicle, car) }
+    }
+    :unreadable(problem) => fail problem
+  }
+}
