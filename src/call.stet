@@ -4,6 +4,7 @@ import ./garage { Garage }
 import ./ledger { Ledger, adds_withdrawal, is_first_choice, is_ruled_out, is_worth_asking }
 import ./picker { Attempts, Picker, Reason, can_supply, default_attempts, explains }
 import ./plan { Car, Invalid, Option, Pair, Plan, Shortage, needs }
+import ./tested { Test, fits }
 
 // Every refused car has to be remembered, so this bounds a call's memory.
 const default_max_refusals = 100_000
@@ -17,6 +18,7 @@ pub type Call {
   pub readonly ledger: Ledger,
   pub readonly proposal: Car? = none,  // the car that the caller has to answer for
   pub readonly ending: Ending? = none,
+  brought: Size,  // how many of the accepted cars came with the start
   picker: Picker,
   max_refusals: Int = default_max_refusals,
 }
@@ -49,20 +51,27 @@ pub fn Call.new(
   take plan: Plan,
   attempts: Attempts = default_attempts,
   take garage: Garage = Garage.unlisted(),
+  tested: [Test] = [],
 ) -> Call {
+  proved require every test in tested { fits(test, plan, garage) }
   claim identical(result.ledger.garage, garage) and result.ledger.withdrawn.is_empty()
-  claim identical(result.ledger.plan, plan) and result.ledger.accepted.is_empty()
+  claim identical(result.ledger.plan, plan) and result.answers() == 0
   claim result.ledger.refused.is_empty() and result.ledger.shortages.is_empty()
   claim result.attempts() == attempts and result.ending is none
 
-  Call { picker: Picker(plan, attempts, garage: garage), ledger: Ledger(plan, garage) }
+  var picker = Picker(plan, attempts, garage: garage), ledger = Ledger(plan, garage)
+  for test in tested {
+    if ledger.bring(test) { picker.note_accepted(test.car) }
+  }
+
+  Call { brought: ledger.accepted.size, ledger, picker }
 }
 
 pub spec fn Call.attempts(self) -> Attempts { @picker.attempts }
 
 // How many questions have been answered.
 pub fn Call.answers(self) -> Int {
-  @ledger.accepted.size + @ledger.refused.size + @ledger.withdrawn.size
+  @ledger.accepted.size - @brought + @ledger.refused.size + @ledger.withdrawn.size
 }
 
 // The vehicle to book for the proposal.

@@ -27,8 +27,12 @@ fn Call.with_dead_ends(
   attempts: Attempts,
   dead_ends: DeadEnds,
   garage: Garage = Garage.unlisted(),
+  tested: [Test] = [],
 ) -> Call {
-  Call { ..Call(plan, attempts, garage), picker: Picker(plan, attempts, dead_ends, garage) }
+  call = Call(plan, attempts, garage, tested)
+  var picker = Picker(plan, attempts, dead_ends, garage)
+  for car in call.ledger.accepted { picker.note_accepted(car) }
+  Call { ..call, picker }
 }
 
 test "a call keeps every rule, whatever is refused" (seed: u64) {
@@ -49,11 +53,33 @@ test "a call with a garage keeps every rule when its searches run out of budget"
   check_random_call(seed, dead_ends, may_be_undecided: true, has_garage: true)
 }
 
+test "a call that carries on keeps every rule, whatever is brought" (seed: u64) {
+  check_random_call(
+    seed,
+    DeadEnds {},
+    may_be_undecided: false,
+    has_garage: each(false, true),
+    brings_cars: true,
+  )
+}
+
+test "a call that carries on keeps every rule when its searches run out of budget" (seed: u64) {
+  dead_ends = DeadEnds { per_search: 0, reserve: 0 }
+  check_random_call(
+    seed,
+    dead_ends,
+    may_be_undecided: true,
+    has_garage: each(false, true),
+    brings_cars: true,
+  )
+}
+
 fn check_random_call(
   seed: u64,
   dead_ends: DeadEnds,
   may_be_undecided: Bool,
   has_garage: Bool = false,
+  brings_cars: Bool = false,
 ) {
   var rng = random.new(seed)
   var model = Model {
@@ -65,7 +91,11 @@ fn check_random_call(
   plan = model.world.plan()
   if has_garage { model.garage = random_vehicles(model.world, edit rng) }
   garage = model.garage.map(vehicles => garage_of(plan, vehicles)) else Garage.unlisted()
-  var call = Call.with_dead_ends(plan, model.attempts, dead_ends, garage)
+  brought = if brings_cars { model.bring_random_cars(edit rng) } else { [] }
+  tested = brought.map(((car, vehicle)) => Test { car: car.map(number => Option(number)), vehicle })
+  var call = Call.with_dead_ends(plan, model.attempts, dead_ends, garage, tested)
+  expect call.answers() == 0
+  model.check_counts(call.ledger.total(), call.ledger.covered.size)
   refusal_rate = rng.float()
 
   while call.next_car() is some(car) {
@@ -89,6 +119,8 @@ fn check_random_call(
     model.check_counts(call.ledger.total(), call.ledger.covered.size)
   }
 
+  expect call.ledger.accepted.map(car => car.map(option => Int(option))) == model.accepted
+  expect call.ledger.bookings.map(vehicle => Int(vehicle)) == model.bookings
   model.check_gaps(call.gaps().map(gap => ((Int(gap.pair.low), Int(gap.pair.high)), gap.reason)))
 }
 
@@ -264,4 +296,12 @@ test "a garage doesn't stop a pair from being given up while cars are left" {
   call = run(Call(plan, 3, garage_of(plan, [[0], [1]])), _ => false)
   expect call.ledger.refused.size == 3 * call.ledger.total()
   expect call.gaps().all(gap => gap.reason == :given_up)
+}
+
+test "after a release, one more software version takes just the cars that it has to" {
+  // The new version is numbered last, so the old cars' options keep their numbers.
+  release = run(Call(plan_of([5, 4, 6, 3, 3, 2, 3, 8])), _ => true).ledger.accepted
+  tested = release.map(car => Test { car, vehicle: 0 })
+  call = run(Call(plan_of([5, 4, 6, 3, 3, 2, 3, 9]), tested: tested), _ => true)
+  expect call.answers() == 6 and call.gaps().is_empty()
 }

@@ -127,6 +127,23 @@ pub data Model {
   lacking: List<List<Int>> = [],
 }
 
+// Draws some cars to bring, each with a vehicle, and counts them as accepted. They may repeat, and
+// one that covers nothing new isn't counted.
+pub fn Model.bring_random_cars(edit self, edit rng: random.Rng) -> List<(List<Int>, Int)> {
+  choices = @world.cars().flat_map(car => @vehicles_for(car).map(vehicle => (car, vehicle)))
+  var brought = List<(List<Int>, Int)>()
+  for _ in 0..rng.between(1, 12) {
+    (car, vehicle) = rng.choice(choices) else break
+    brought.push((car, vehicle))
+    if @missing().any(pair => has_both(car, pair)) {
+      @accepted.push(car)
+      @bookings.push(vehicle)
+    }
+  }
+
+  brought
+}
+
 fn Model.is_ruled_out(self, car: List<Int>) -> Bool {
   @refused.has(car) or @lacking.any(options => options.all(option => car.has(option)))
 }

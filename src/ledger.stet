@@ -5,6 +5,7 @@ import ./garage { Garage }
 import ./plan {
   Car, Option, Pair, Plan, Shortage, contains, counts, is_permitted, needs, pairs_in, wants,
 }
+import ./tested { Test, fits }
 
 pub type Ledger {
   pub readonly plan: Plan,
@@ -97,8 +98,14 @@ pub fn Ledger.may_propose(self, car: Car) -> Bool {
 
   @plan.permits(car)
     and not @rules_out(car)
-    and pairs_in(car).any(pair => not @covered.has(pair))
+    and @has_new_pair(car)
     and @vehicle_for(car) is not none
+}
+
+fn Ledger.has_new_pair(self, car: Car) -> Bool {
+  claim result == adds_a_pair(@accepted, car)
+
+  pairs_in(car).any(pair => not @covered.has(pair))
 }
 
 pub fn Ledger.vehicle_for(self, car: Car) -> Size? {
@@ -145,7 +152,43 @@ pub fn Ledger.accept(edit self, car: Car) {
   claim @covered.size > old @covered.size
   claim @covered.size + @missing.size == old @covered.size + old @missing.size
 
-  vehicle = @vehicle_for(car) else panic("a car that's worth asking for has a vehicle")
+  @book(car, @vehicle_for(car) else panic("a car that's worth asking for has a vehicle"))
+}
+
+// Accepts a car that the caller has already tested. Every accepted car has to cover a new pair, so
+// this leaves out one that doesn't, and returns false.
+pub fn Ledger.bring(edit self, test: Test) -> Bool {
+  proved require fits(test, @plan, @garage)
+  claim result == adds_a_pair(old @accepted, test.car)
+  claim if result {
+    adds_booking(old self, self, test.car, test.vehicle)
+  } else {
+    identical(self, old self)
+  }
+
+  if not @has_new_pair(test.car) { return false }
+  @book(test.car, test.vehicle)
+  true
+}
+
+// `after` has one more accepted car, and the same plan, garage, refusals and withdrawals.
+pub spec fn adds_booking(before: Ledger, after: Ledger, car: Car, vehicle: Size) -> Bool {
+  after.accepted == before.accepted + [car]
+    and after.bookings == before.bookings + [vehicle]
+    and identical(after.plan, before.plan)
+    and identical(after.garage, before.garage)
+    and identical(after.refused, before.refused)
+    and identical(after.shortages, before.shortages)
+    and identical(after.withdrawn, before.withdrawn)
+}
+
+fn Ledger.book(edit self, car: Car, vehicle: Size) {
+  proved require is_permitted(@plan, car) and adds_a_pair(@accepted, car)
+  proved require @garage.can_be(vehicle, car)
+  claim adds_booking(old self, self, car, vehicle)
+  claim @covered.size > old @covered.size
+  claim @covered.size + @missing.size == old @covered.size + old @missing.size
+
   pairs = pairs_in(car)
   for at, pair in pairs {
     invariant every other: Pair {

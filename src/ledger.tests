@@ -70,3 +70,11 @@ test "of two vehicles in tests, the first listed is chosen, and not the first bo
   ledger.accept([0, 3, 4])
   expect ledger.bookings == [1, 0] and ledger.vehicle_for([0, 2, 5]) == 0
 }
+
+test "a car that's brought books its own vehicle, unless it covers nothing new" {
+  var ledger = ledger_with([[0], [0], [0]])
+  expect ledger.bring(Test { car: [0, 2, 4], vehicle: 2 })
+  expect not ledger.bring(Test { car: [0, 2, 4], vehicle: 1 })
+  expect ledger.accepted == [[0, 2, 4]] and ledger.covered.size == 3
+  expect ledger.bookings == [2] and ledger.vehicle_for([0, 3, 5]) == 2
+}
