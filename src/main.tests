@@ -649,3 +649,181 @@ test "a call without a garage knows nothing of vehicles or withdrawals" with sce
     expect of_type(lines, "test").size == 3 and not lines.any(line => line.contains("vehicle"))
   })
 }
+
+// The plan of `garage_start`, with no garage.
+fn plain_start() -> Text { garage_start([]).replace(`,"garage":{}`, "") }
+
+fn two_vehicle_start() -> Text { garage_start(["A=ev/EU/s1", "B=ev/EU/any"]) }
+
+fn with_tested(start: Str, tested: Str) -> Text {
+  start.replace(`"update"`, "\"tested\":{tested},\"update\"")
+}
+
+fn bringing(start: Str, entries: [Text]) -> Text { with_tested(start, "[{entries.join(",")}]") }
+
+// An entry for a car such as "ev/EU/s1". Any fourth option is a color.
+fn entry(car: Str, vehicle: Str? = none) -> Text {
+  var named = Map<Text, Text>()
+  for at, option in car.split('/').list() {
+    named[["engine", "region", "software", "color"][at]] = option
+  }
+
+  var members = json.object().put("car", named)
+  if vehicle is some(name) { members = members.put("vehicle", Text(name)) }
+  members.finish()
+}
+
+// The cars of the questions or the tests, in the form that `entry` takes.
+fn cars(lines: [Text], kind: Str) -> List<Text> {
+  of_type(lines, kind).map(line => option_names(line, "car").join("/"))
+}
+
+const four_cars: List<Text> = ["ev/EU/s1", "ev/EU/s2", "v8/US/s1", "v8/US/s2"]
+
+test "a car that's brought is covered before question 1, and is in the report" with scenarios {
+  with_server(() => {
+    opening = send("a", bringing(plain_start(), [entry("ev/EU/s1")]))
+    expect opening[0] == `{"type":"started","update":"ota-1","total":11}`
+    expect field(opening[1..], "id") == "1" and field(opening[1..], "covered") == "3"
+
+    lines = send("a", `{"type":"stop"}`)
+    expect cars(lines, "test") == ["ev/EU/s1"] and gaps_for(lines, "untried").size == 8
+    expect lines[9]
+      == `{"type":"done","ending":"stopped","tests":1,"refused":0,"covered":3,"gaps":8,"total":11}`
+  })
+}
+
+test "only what the brought cars lack is asked for, and they come first" with scenarios {
+  with_server(() => {
+    question = send("a", bringing(plain_start(), four_cars.map(car => entry(car))))[1..]
+    expect field(question, "id") == "1" and field(question, "covered") == "10"
+    expect cars(question, "ask")[0].starts_with("ev/US/")
+
+    lines = send("a", accept(1))
+    expect cars(lines, "test") == four_cars + cars(question, "ask")
+    expect lines[5]
+      == `{"type":"done","ending":"finished","tests":5,"refused":0,"covered":11,"gaps":0,"total":11}`
+  })
+}
+
+test "cars that cover everything get the report at once, in the plan's order" with scenarios {
+  with_server(() => {
+    var entries = four_cars.map(car => entry(car)) + [entry("ev/US/s1")]
+    entries[0] = `{"car":{"software":"s1","region":"EU","engine":"ev"}}`
+    expect send("a", bringing(plain_start(), entries)) == [
+      `{"type":"started","update":"ota-1","total":11}`,
+      `{"type":"test","car":{"engine":"ev","region":"EU","software":"s1"}}`,
+      `{"type":"test","car":{"engine":"ev","region":"EU","software":"s2"}}`,
+      `{"type":"test","car":{"engine":"v8","region":"US","software":"s1"}}`,
+      `{"type":"test","car":{"engine":"v8","region":"US","software":"s2"}}`,
+      `{"type":"test","car":{"engine":"ev","region":"US","software":"s1"}}`,
+      `{"type":"done","ending":"finished","tests":5,"refused":0,"covered":11,"gaps":0,"total":11}`,
+      "(closed)",
+    ]
+  })
+}
+
+test "a brought car's vehicle is already in a test" with scenarios {
+  with_server(() => {
+    lines = send_all([bringing(two_vehicle_start(), [entry("ev/EU/s2", "B")]), accept(1)])
+    expect setups(lines, "ask") == ["B=ev/EU/s1"] and tally(lines) == [2, 1, 0, 5, 6]
+    expect gaps_for(lines, "not_in_garage").size == 6
+  })
+}
+
+test "a brought car stands when its vehicle is withdrawn" with scenarios {
+  with_server(() => {
+    start = bringing(two_vehicle_start(), [entry("ev/EU/s2", "B")])
+    lines = send_all([start, withdraw(1), accept(2)])
+    expect setups(lines, "ask") == ["B=ev/EU/s1", "A=ev/EU/s1"]
+    expect setups(lines, "test") == ["B=ev/EU/s2", "A=ev/EU/s1"] and tally(lines) == [2, 2, 0, 5, 6]
+  })
+}
+
+test "a brought car that covers nothing new is left out, and so is its vehicle" with scenarios {
+  with_server(() => {
+    entries = [entry("ev/EU/s1", "B"), entry("ev/EU/s1", "A"), entry("ev/EU/s2", "B")]
+    lines = send("a", bringing(two_vehicle_start(), entries))
+    expect setups(lines, "test") == ["B=ev/EU/s1", "B=ev/EU/s2"] and tally(lines) == [2, 1, 0, 5, 6]
+  })
+}
+
+// Returns the part of an `invalid` start's message that says where the fault is.
+fn place_of_fault(start: Str) -> Text {
+  lines = send("a", start)
+  expect fatal_error(lines) == "invalid"
+  json.parse(lines[0]).at("message").text().cut(':').0
+}
+
+test "a bad entry makes the start invalid, and the error points to the first" with scenarios {
+  bad = each(
+    entry("ev/EU"),
+    entry("v6/US/s2"),
+    entry("v8/US/s2/red"),
+    entry("v8/EU/s2"),
+    entry("v8/US/s2", "A"),
+    entry("ev/EU/s1", "A"),  // This one would also cover nothing new.
+    entry("/US/s2"),
+    entry("{"v".repeat(101)}/US/s2"),
+    entry("v8/US/s2").replace(`"engine"`, `"engine":"ev","engine"`),
+    entry("v8/US/s2").replace(`"car"`, `"vehicle":null,"car"`),
+    entry("v8/US/s2").replace(`"car"`, `"type":"test","car"`),
+    "\{}",
+    "null",
+  )
+  rest: List<Text> = each([], [entry("v8/EU/s1")], ["7"])
+  with_server(() => {
+    start = bringing(plain_start(), [entry("ev/EU/s1"), bad] + rest)
+    expect place_of_fault(start) == "tested entry 2"
+  })
+}
+
+test "with a garage, an entry needs a listed vehicle that can be its car" with scenarios {
+  vehicle: Str? = each(none, "Z", "A", "")
+  with_server(() => {
+    start = bringing(two_vehicle_start(), [entry("ev/EU/s1", "A"), entry("ev/EU/s2", vehicle)])
+    expect place_of_fault(start) == "tested entry 2"
+  })
+}
+
+test "an empty list of tested cars is the same as none" with scenarios {
+  start = each(plain_start(), two_vehicle_start())
+  with_server(() => {
+    answers = "{accept(1)}\n{refuse(2)}\n\{\"type\":\"stop\"}"
+    expect send("a", "{bringing(start, [])}\n{answers}") == send("b", "{start}\n{answers}")
+  })
+}
+
+test "the tested cars have to be one list" with scenarios {
+  tested = each("null", "\{}", entry("ev/EU/s1"), `"ev"`, `[],"tested":[]`)
+  with_server(() => {
+    expect fatal_error(send("a", with_tested(plain_start(), tested))) == "invalid"
+  })
+}
+
+test "a start that brings cars is read as strictly as any other" with scenarios {
+  start = bringing(plain_start(), [entry("ev/EU/s1")])
+  line =
+    each(start.replace("forbidden", "forbiden"), start.replace(`"type"`, `"type":"start","type"`))
+  with_server(() => { expect fatal_error(send("a", line)) == "invalid" })
+}
+
+test "a call that was stopped can be carried on from its tests" with scenarios {
+  var options = Map<Text, List<Text>>()
+  for at, size in [5, 4, 6, 8, 3, 3, 2, 3] { options["c{at}"] = List.filled_by(size, i => "o{i}") }
+  start = "\{\"type\":\"start\",\"update\":\"ota-1\",\"options\":{json.encode(options)}}"
+  with_server(() => {
+    first = send_all([start] + List.filled_by(20, i => accept(i + 1)) + [`{"type":"stop"}`])
+    tests = of_type(first, "test")
+    entries = tests.map(line => line.replace(`"type":"test",`, ""))
+    var lines = copy send("b", bringing(start, entries))[1..]
+    expect tests.size == 20 and field(lines, "id") == "1"
+    expect field(lines, "covered") == field(of_type(first, "done"), "covered")
+
+    while lines is [question] {
+      lines = send("b", accept(json.parse(question).at("id").int()))
+    }
+
+    expect lines[..20] == tests and field(of_type(lines, "done"), "covered") == "492"
+  })
+}

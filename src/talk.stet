@@ -6,6 +6,7 @@ import ./call { Call }
 import ./garage { Garage, has_listing, is_listed_for }
 import ./plan { Invalid, Option, Plan, are_called, has_catalog, has_pairings, is_called, obeys }
 import ./report
+import ./tested { Entry, find_tests }
 import ./updates
 import ./wire
 
@@ -37,10 +38,10 @@ pub fn handle_call(edit connection: Connection) {
 fn run_call(edit connection: Connection) {
   :start(start) = receive(edit connection, has_garage: false)
     else fail Invalid { message: "the first message must be a start" }
-  serve(edit connection, start)
+  serve(edit connection, start, wire.decode_entries(start.tested))
 }
 
-fn serve(edit connection: Connection, start: wire.Start) {
+fn serve(edit connection: Connection, start: wire.Start, entries: [Entry]) {
   // Whatever is sent is about the plan that was submitted, and its update was free.
   claim before send(_, call, _) {
     has_catalog(call.ledger.plan, start.options)
@@ -71,7 +72,9 @@ fn serve(edit connection: Connection, start: wire.Start) {
     else return send_error(edit connection, :busy, "{start.update} already has a call open")
 
   plan = Plan(start.options, start.forbidden)
-  var call = Call(plan, start.attempts, Garage(plan, start.garage))
+  garage = Garage(plan, start.garage)
+  tests = find_tests(plan, garage, entries)
+  var call = Call(plan, start.attempts, garage, tests)
   send(edit connection, call, report.started(call, start.update))
   connection.flush()
   connection.idle_timeout = max_pause

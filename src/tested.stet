@@ -1,4 +1,5 @@
 // The cars that an engineer has already tested, and brings to a call.
+import json { Json }
 import ./garage { Garage }
 import ./plan { Car, Invalid, Name, Named, Plan, are_called, is_permitted }
 
@@ -7,6 +8,8 @@ import ./plan { Car, Invalid, Name, Named, Plan, are_called, is_permitted }
 pub type Entry = readable(NamedTest) | unreadable(Invalid)
 
 pub data NamedTest { car: Named, vehicle: Name? = none }
+pub NamedTest is Json { null_is_none = false }
+
 pub data Test { car: Car, vehicle: Size }
 
 // The plan permits the car, and the vehicle can be it.

@@ -4,6 +4,7 @@ import ./call { Ending }
 import ./garage { Listing }
 import ./picker { Attempts, Reason, default_attempts }
 import ./plan { Catalog, Invalid, Name, Named }
+import ./tested { Entry, NamedTest }
 
 pub const max_line_size = 1 << 20
 
@@ -26,6 +27,7 @@ pub data Start {
   forbidden: List<Named> = [],
   attempts: Attempts = default_attempts,
   garage: Listing? = none,
+  tested: List<json.RawJson> = [],  // `decode_entries` reads these, one at a time.
 }
 
 pub Start is Json { null_is_none = false }
@@ -70,12 +72,34 @@ fn decode_as<T: Json + Owned>(line: [u8]) -> T {
 pub fn decode(line: [u8], has_garage: Bool) -> FromCaller {
   if has_garage { return decode_as<FromCaller>(line) }
 
-  match take decode_as<WithoutGarage>(line) {
+  message = decode_as<WithoutGarage>(line) catch Invalid(e) {
+    return :start(start_with_unreadable_entry(line) else fail e)
+  }
+
+  match take message {
     :start(start) => :start(start)
     :accept(acceptance) => :accept(acceptance)
     :refuse(refusal) => :refuse(refusal)
     :stop => :stop
   }
+}
+
+// A key that's repeated in an entry fails the whole line, with no word of where. So this reads the
+// line leniently, but only returns a start that will be rejected for an entry.
+fn start_with_unreadable_entry(line: [u8]) -> Start? {
+  :start(start) = json.decode<WithoutGarage>(line) catch _ { return none } else return none
+  if decode_entries(start.tested).last() is some(:unreadable(_)) { start } else { none }
+}
+
+// The entries after an unreadable one don't matter, since the start will be rejected.
+pub fn decode_entries(tested: [json.RawJson]) -> List<Entry> {
+  var entries = List<Entry>()
+  for raw in tested {
+    named = decode_as<NamedTest>(raw.text()) catch Invalid(e) { return entries + [:unreadable(e)] }
+    entries.push(:readable(named))
+  }
+
+  entries
 }
 
 pub fn encode(message: FromServer) -> Text { "{json.encode(message)}\n" }
