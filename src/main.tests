@@ -402,6 +402,19 @@ fn Names.garage_member(self, model: Model) -> Text {
   "\"garage\":{json.encode(garage)},"
 }
 
+// Each car gives its categories in a random order.
+fn Names.random_entries(self, edit model: Model, edit rng: random.Rng) -> List<Text> {
+  model.bring_random_cars(edit rng).map(((car, vehicle)) => {
+    member = if model.garage is none {
+      ""
+    } else {
+      ",\"vehicle\":{json.quote(vehicle_name(vehicle))}"
+    }
+
+    "\{\"car\":{@write(rng.sample(car, car.size))}{member}}"
+  })
+}
+
 fn Names.start(self, update: Str, model: Model, edit rng: random.Rng) -> Text {
   catalog = by_category(@options)
   forbidden =
@@ -412,7 +425,7 @@ fn Names.start(self, update: Str, model: Model, edit rng: random.Rng) -> Text {
 }
 
 // Runs a call with random answers, and checks every line against the model.
-fn check_random_call(update: Str, seed: u64, has_garage: Bool = false) {
+fn check_random_call(update: Str, seed: u64, has_garage: Bool = false, brings_cars: Bool = false) {
   var rng = random.new(seed)
   var model = Model {
     world: random_world(edit rng),
@@ -422,7 +435,13 @@ fn check_random_call(update: Str, seed: u64, has_garage: Bool = false) {
 
   if has_garage { model.garage = random_vehicles(model.world, edit rng) }
   names = Names(model.world, edit rng)
-  opening = send(update, names.start(update, model, edit rng))
+  var start = names.start(update, model, edit rng)
+  if brings_cars {
+    start = bringing(start, names.random_entries(edit model, edit rng))
+  }
+
+  brought = model.accepted.size
+  opening = send(update, start)
   total = json.parse(opening[0]).at("total").int()
 
   var lines = copy opening[1..]
@@ -433,7 +452,7 @@ fn check_random_call(update: Str, seed: u64, has_garage: Bool = false) {
     model.check_counts(total, json.parse(question).at("covered").int())
     vehicle = read_vehicle(question, model)
     model.check_vehicle(car, vehicle)
-    expect id == model.accepted.size + model.refused.size + model.withdrawn.size + 1
+    expect id == model.accepted.size - brought + model.refused.size + model.withdrawn.size + 1
     if has_garage and rng.chance(0.2) {
       model.withdrawn.push(vehicle)
       lines = send(update, withdraw(id))
@@ -490,6 +509,18 @@ test "calls with garages, side by side, each agree with the model" (seeds: [u64;
 
   with_server(() => {
     _ = tasks.map_index(3, i => check_random_call("ota-{i}", seeds[i], has_garage: true))
+  })
+}
+
+test "calls that carry on, side by side, each agree with the model" (seeds: [u64; 2])
+    with scenarios {
+  set_time_limit(120s)
+
+  with_server(() => {
+    _ = tasks.map_index(
+      2,
+      i => check_random_call("ota-{i}", seeds[i], has_garage: i == 1, brings_cars: true),
+    )
   })
 }
 
