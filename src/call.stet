@@ -1,9 +1,11 @@
 // One call, without its connection. The picker suggests cars, but a car only becomes the proposal
 // if the ledger allows it.
 import ./garage { Garage }
-import ./ledger { Ledger, adds_withdrawal, is_first_choice, is_ruled_out, is_worth_asking }
+import ./ledger {
+  Ledger, adds_a_pair, adds_withdrawal, is_first_choice, is_ruled_out, is_worth_asking,
+}
 import ./picker { Attempts, Picker, Reason, can_supply, default_attempts, explains }
-import ./plan { Car, Invalid, Option, Pair, Plan, Shortage, needs }
+import ./plan { Car, Invalid, Option, Pair, Plan, Shortage, contains, needs }
 import ./tested { Test, fits }
 
 // Every refused car has to be remembered, so this bounds a call's memory.
@@ -18,7 +20,8 @@ pub type Call {
   pub readonly ledger: Ledger,
   pub readonly proposal: Car? = none,  // the car that the caller has to answer for
   pub readonly ending: Ending? = none,
-  brought: Size,  // how many of the accepted cars came with the start
+  pub readonly tested: ProofOnly<List<Test>>,  // the cars that came with the start
+  brought: Size,                               // how many of those were accepted
   picker: Picker,
   max_refusals: Int = default_max_refusals,
 }
@@ -28,6 +31,11 @@ pub type Call {
 
   claim @proposal is none or @ending is none
   claim if @ending == :too_many_refusals { @ledger.refused.size >= @max_refusals }
+
+  // The list begins with the cars that were brought, and no pair in any of them is missing.
+  claim @brought == worth_listing(@tested).size and begins_with(@ledger, worth_listing(@tested))
+  claim covers_all(@ledger, @tested)
+  claim every method { identical(@tested, old @tested) }
 
   // No missing pair is lost sight of, and a call only finishes once each has a reason.
   claim every pair in @ledger.missing { @picker.tracks(pair) }
@@ -47,6 +55,27 @@ pub type Call {
   claim every method { identical(@ledger.plan, old @ledger.plan) }
   claim every method { identical(@ledger.garage, old @ledger.garage) }
 
+// The tests in their order, without those that cover no new pair.
+spec fn worth_listing(tests: [Test]) -> [Test] {
+  last = tests.last() else return []
+  earlier = worth_listing(tests[..tests.size - 1])
+  if adds_a_pair(earlier.map(test => test.car), last.car) { earlier + [last] } else { earlier }
+}
+
+spec fn begins_with(ledger: Ledger, tests: [Test]) -> Bool {
+  tests.size <= ledger.accepted.size and every at, test in tests {
+    ledger.accepted[at] == test.car and ledger.bookings[at] == test.vehicle
+  }
+}
+
+spec fn covers_all(ledger: Ledger, tests: [Test]) -> Bool {
+  every test in tests {
+    every pair: Pair {
+      if contains(test.car, pair) { ledger.covered.has(pair) }
+    }
+  }
+}
+
 pub fn Call.new(
   take plan: Plan,
   attempts: Attempts = default_attempts,
@@ -58,13 +87,21 @@ pub fn Call.new(
   claim identical(result.ledger.plan, plan) and result.answers() == 0
   claim result.ledger.refused.is_empty() and result.ledger.shortages.is_empty()
   claim result.attempts() == attempts and result.ending is none
+  claim result.tested == tested
 
   var picker = Picker(plan, attempts, garage: garage), ledger = Ledger(plan, garage)
-  for test in tested {
+  for at, test in tested {
+    invariant identical(ledger.plan, old plan) and identical(ledger.garage, old garage)
+    invariant ledger.refused.is_empty() and ledger.withdrawn.is_empty()
+    invariant ledger.accepted.size == worth_listing(tested[..at]).size
+    invariant begins_with(ledger, worth_listing(tested[..at])) and covers_all(ledger, tested[..at])
+    invariant picker.matches(ledger) and picker.attempts == attempts
+    invariant every pair in ledger.missing { picker.tracks(pair) }
+
     if ledger.bring(test) { picker.note_accepted(test.car) }
   }
 
-  Call { brought: ledger.accepted.size, ledger, picker }
+  Call { tested: proof_only(tested), brought: ledger.accepted.size, ledger, picker }
 }
 
 pub spec fn Call.attempts(self) -> Attempts { @picker.attempts }

@@ -324,13 +324,41 @@ pub fn Plan.find_car(self, named: Named) -> Car {
   }
 
   options = @find_options(named)
-  car = List.filled_by(@categories.size, at => {
+  prove every other: Car {
+    if are_called(self, other, named) { has_same_options(other, options) }
+  }
+
+  prove every a in options {
+    every b in options { a == b or @options[a].category != @options[b].category }
+  }
+
+  car = @arrange(options)
+  prove every option in options { car[@options[option].category] == option }
+  prove has_same_options(car, options)
+  if not @permits(car) { fail Invalid { message: "the car has a forbidden pairing" } }
+  car
+}
+
+spec fn has_same_options(a: [Option], b: [Option]) -> Bool {
+  (every option in a { b.has(option) }) and every option in b { a.has(option) }
+}
+
+// Puts the options in the order of their categories.
+fn Plan.arrange(self, options: [Option]) -> Car {
+  proved require every option in options { option < @options.size }
+  claim succeeds == every at in 0..@categories.size {
+    any option in options { @options[option].category == at }
+  }
+
+  claim if succeeds {
+    result.size == @categories.size
+      and every at, option in result { options.has(option) and @options[option].category == at }
+  }
+
+  List.filled_by(@categories.size, at => {
     options.first_where(option => @options[option].category == at)
       else fail Invalid { message: "the car has no {@categories[at].name}" }
   })
-
-  if not @permits(car) { fail Invalid { message: "the car has a forbidden pairing" } }
-  car
 }
 
 // Rule 1 in the caller's own terms, with no numbers: the car has one of the catalog's options from

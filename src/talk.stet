@@ -6,7 +6,7 @@ import ./call { Call }
 import ./garage { Garage, has_listing, is_listed_for }
 import ./plan { Invalid, Option, Plan, are_called, has_catalog, has_pairings, is_called, obeys }
 import ./report
-import ./tested { Entry, find_tests }
+import ./tested { Entry, find_tests, has_entries, has_pair }
 import ./updates
 import ./wire
 
@@ -47,6 +47,7 @@ fn serve(edit connection: Connection, start: wire.Start, entries: [Entry]) {
     has_catalog(call.ledger.plan, start.options)
       and has_pairings(call.ledger.plan, start.forbidden)
       and has_listing(call.ledger.garage, call.ledger.plan, start.garage)
+      and has_entries(call.tested, entries, call.ledger.plan, call.ledger.garage)
       and call.attempts() == start.attempts
   }
 
@@ -66,6 +67,13 @@ fn serve(edit connection: Connection, start: wire.Start, entries: [Entry]) {
   // In the same terms, the vehicle that a question names can be its car.
   claim before send(_, _, message) {
     if message is :ask(question) { is_listed_for(start.garage, question.vehicle, question.car) }
+  }
+
+  // And no gap is a pair in a car that the caller brought.
+  claim before send(_, _, message) {
+    if message is :gap(gap) {
+      every entry in entries { not has_pair(entry, gap.pair) }
+    }
   }
 
   hold = updates.hold(start.update)

@@ -1,7 +1,7 @@
 // The cars that an engineer has already tested, and brings to a call.
 import json { Json }
 import ./garage { Garage }
-import ./plan { Car, Invalid, Name, Named, Plan, are_called, is_permitted }
+import ./plan { Car, Invalid, Name, Named, Pair, Plan, are_called, contains, is_permitted }
 
 // An entry of `tested` as it's submitted. One whose JSON can't be read waits its turn to be
 // rejected, since the error has to point to the first bad entry.
@@ -28,6 +28,21 @@ spec fn stands_for(test: Test, entry: Entry, plan: Plan, garage: Garage) -> Bool
 pub spec fn has_entries(tests: [Test], entries: [Entry], plan: Plan, garage: Garage) -> Bool {
   tests.size == entries.size
     and every at, test in tests { stands_for(test, entries[at], plan, garage) }
+}
+
+// In the caller's own terms: the entry's car has each of the pair's options.
+pub spec fn has_pair(entry: Entry, pair: Named) -> Bool {
+  entry is :readable(named) and every category, name in pair { named.car.get(category) == name }
+}
+
+pub proof fn finds_the_named_pair(plan: Plan, car: Car, entry: Entry, pair: Pair, named: Named) {
+  require entry is :readable(test) and are_called(plan, car, test.car)
+  require are_called(plan, [pair.low, pair.high], named), has_pair(entry, named)
+
+  about are_called(plan, [pair.low, pair.high], named),
+    has_pair(entry, named),
+    is_permitted(plan, car)
+  claim contains(car, pair)
 }
 
 pub fn find_tests(plan: Plan, garage: Garage, entries: [Entry]) -> List<Test> {
