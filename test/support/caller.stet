@@ -11,6 +11,9 @@ pub type Named = Map<Text, Text>
 // For each vehicle, its lists by category.
 pub type Garage = Map<Text, Map<Text, List<Text>>>
 
+// A car that has already been tested.
+pub data Entry { car: Named, vehicle: Text? = none }
+
 data Start {
   kind: Text = "start",
   update: Text,
@@ -18,6 +21,7 @@ data Start {
   forbidden: List<Named>,
   attempts: Int,
   garage: Garage?,
+  tested: List<Entry>?,
 }
 
 Start is Json { kind as "type" }
@@ -69,10 +73,11 @@ pub fn start_line(
   forbidden: [Named],
   attempts: Int = 10,
   garage: Garage? = none,
+  tested: List<Entry>? = none,
 ) -> Text {
   var options = Map<Text, List<Text>>()
   for at, size in sizes { options["{at}"] = List.filled_by(size, i => "{i}") }
-  json.encode(Start { update, options, forbidden, attempts, garage }) + "\n"
+  json.encode(Start { update, options, forbidden, attempts, garage, tested }) + "\n"
 }
 
 // A category and an option, and then a later category and an option.
@@ -112,15 +117,23 @@ pub fn call(
   attempts: Int = 10,
   garage: Garage? = none,
   reason: Str? = none,
+  tested: List<Entry>? = none,
 ) -> Report {
   socket = net.connect("127.0.0.1", port)
   var connection = listener.wrap_outgoing(socket.id(), 120s)
-  connection.send(start_line(update, sizes, forbidden, attempts, garage))
+  connection.send(start_line(update, sizes, forbidden, attempts, garage, tested))
 
   banned = Set.of(forbidden.map(named => to_pair(named)))
   total = (sizes.sum().pow(2) - sizes.sum(size => size * size)) / 2 - banned.size
   var accepted = List<List<Int>>(), refused = Set<List<Int>>(), listed = List<List<Int>>()
   var covered = Set<Pair>(), gaps = Set<Pair>()
+  for entry in tested else [] {
+    car = entry.car.map((_, name) => number(name))
+    pairs = pairs_in(car)
+    if not pairs.all(pair => covered.has(pair)) { accepted.push(car) }
+    covered.extend(pairs)
+  }
+
   loop {
     message = json.parse(connection.read_line(1 << 16))
     match message.at("type").text()[..] {
