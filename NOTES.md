@@ -33,7 +33,7 @@
   forbidden twice counts once.
 - `"garage":{}` is a garage with no vehicles, and `"garage":null` is an error.
 - `"tested":[]` is the same as none. `"tested":null` is an error, and so is `"vehicle":null` in an
-  entry. A fault in the plan or the garage is reported before an entry that breaks the rules.
+  entry.
 - A vehicle that leaves out a category of just one option has no choice there, so it can be fixed.
 - A forbidden pairing is never a gap.
 - If no car is left for a pair, but the search can't tell which reason comes first, the gap is

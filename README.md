@@ -3,7 +3,8 @@
 A TCP server that picks a short list of test cars in which every pair of options appears. You send
 the options and the forbidden pairings. It proposes one car at a time, asks whether you can supply
 it, works around your refusals, and ends with the test list and the pairs that are still missing. If
-you list your garage, it also says which vehicle to book for each test, and what the garage lacks.
+you list your garage, it also says which vehicle to book for each test, and what the garage lacks. If
+you bring the cars that you've already tested, it carries on from those.
 
     stet build
     tmp/main --listen 127.0.0.1:9000
@@ -28,11 +29,11 @@ One connection carries one call, and each message is a line of JSON. You can typ
     {"type":"done","ending":"finished","tests":2,"refused":1,"covered":2,"gaps":1,"total":3}
 
 `total` counts the pairs of options from different categories that you didn't forbid, and `covered`
-those that are in a car that you've accepted. At the end, `covered + gaps = total`.
+those that are in a car that you've accepted or brought. At the end, `covered + gaps = total`.
 
 | You send | To |
 |-|-|
-| `start` | Begin. `forbidden` and `garage` are optional. So is `"attempts":10`, the number of unexplained refusals after which the server stops aiming at a pair. |
+| `start` | Begin. `forbidden`, `garage` and `tested` are optional. So is `"attempts":10`, the number of unexplained refusals after which the server stops aiming at a pair. |
 | `accept` | Add the car to the test list. |
 | `refuse` | Turn the car down. If you know why, name one or two of its options, as in `"lacking":{"engine":"v8"}`, and you won't be asked for another car that has that option or pair. That saves many questions. |
 | `withdraw` | With a garage, take the question's vehicle out for the rest of the call. It isn't a refusal, so it uses no attempt, and you may be asked for the same car in another vehicle. That vehicle's accepted tests stand. |
@@ -52,10 +53,10 @@ stands. Any other error closes the connection: an `invalid` start, `busy` (that 
 call open), `too_long`, `timed_out`, `full` or `shutting_down`.
 
 **Limits:** 2 to 64 categories, 512 options in all, 5,000 vehicles, names of 1 to 100 bytes, lines
-of 1 MiB (the whole garage is in one), and 100,000 refusals in a call. You may be silent for a
-minute before your `start`. After it, you may pause for 15 minutes at a time, before an answer or
-while you read the report. With 64 categories of 8 options, it covers the 129,024 pairs with about
-175 cars, in about a second.
+of 1 MiB (the garage and the tested cars are all in one), and 100,000 refusals in a call. You may be
+silent for a minute before your `start`. After it, you may pause for 15 minutes at a time, before an
+answer or while you read the report. With 64 categories of 8 options, it covers the 129,024 pairs
+with about 175 cars, in about a second.
 
 ## A call with a garage
 `garage` gives each vehicle's name, and what it can be set up as. A vehicle can be any car that
@@ -85,6 +86,29 @@ An unknown or repeated category or option, an empty list or a repeated vehicle m
 `invalid`, and the message names the vehicle. Vehicles may be alike, and one that can only be
 forbidden cars is just never offered.
 
+## A call that carries on
+`tested` lists the cars that you already have, from an earlier release or a call that was cut off.
+They count as accepted before the first question, in the order given, so you're only asked for what
+they lack. If they leave nothing to ask for, the report follows `started` at once.
+
+    > {"type":"start","update":"ota-3","options":{"engine":["ev","v8"],"region":["EU","US"]},"forbidden":[{"engine":"v8","region":"EU"}],"tested":[{"car":{"engine":"ev","region":"US"}},{"car":{"engine":"v8","region":"US"}}]}
+    {"type":"started","update":"ota-3","total":3}
+    {"type":"ask","id":1,"car":{"engine":"ev","region":"EU"},"covered":2}
+    > {"type":"accept","id":1}
+    {"type":"test","car":{"engine":"ev","region":"US"}}
+    {"type":"test","car":{"engine":"v8","region":"US"}}
+    {"type":"test","car":{"engine":"ev","region":"EU"}}
+    {"type":"done","ending":"finished","tests":3,"refused":0,"covered":3,"gaps":0,"total":3}
+
+An entry is a `test` line without its `type`. Its car has one of the plan's options from every
+category, in any order, and no forbidden pairing. With a garage it also names a listed vehicle that
+can be the car, as in `"vehicle":"A"`, and that vehicle is then already in a test. Without one, it
+has no `vehicle`. A bad entry makes the start `invalid`, and the message gives the place of the
+first, counting from 1, as in `tested entry 2: engine has no option v6`.
+
+Every test has to cover a new pair. So a car that adds none to those before it, such as a repeat, is
+left out: it isn't among the tests, and doesn't book its vehicle.
+
 ## What's proved and what's tested
 The proofs run from your message, once its JSON has been read, to each reply before it's written as
 JSON. They say what's true of a reply that's sent, and not that one always comes.
@@ -96,15 +120,18 @@ JSON. They say what's true of a reply that's sent, and not that one always comes
 - **Your garage.** It's rejected just when a list is empty, repeats an option or names something
   that isn't in the plan, or there are too many vehicles. Otherwise the call has exactly your
   vehicles, in your order.
+- **The cars that you bring.** They're rejected just when an entry can't be read or breaks the rules
+  above. Otherwise the list begins with exactly those that cover a new pair, in your order and your
+  vehicles. No pair in any car that you brought is reported as a gap.
 - **The vehicles.** A question names a vehicle that can be its car and that you haven't withdrawn,
   chosen by the rule above, and its test names the same one. Without a garage, no reply has a
   `vehicle` or `vehicles`.
-- **Your answers.** A car joins the list just when you accept its question. A refusal rules out that
-  car and those that have what it names as `lacking`, and no others, for the rest of the call. A
-  withdrawal takes out that question's vehicle for good, and changes no test or refusal. A fair
-  answer is never turned down, and an `invalid` one changes nothing.
+- **Your answers.** After the start, a car joins the list just when you accept its question. A
+  refusal rules out that car and those that have what it names as `lacking`, and no others, for the
+  rest of the call. A withdrawal takes out that question's vehicle for good, and changes no test or
+  refusal. A fair answer is never turned down, and an `invalid` one changes nothing.
 - **The numbers.** `total`, `covered` in each question and the counts in `done` are exact, and only
-  accepted cars count as coverage.
+  cars that you accepted or brought count as coverage.
 - **The report.** It lists each accepted car in order, and then each pair that's still missing,
   once. If the call `finished`, no gap is `untried`.
 - **The reasons.** No permitted car has an `impossible` pair. Some have a `not_in_garage` one, and
@@ -124,6 +151,7 @@ dropped and the car wouldn't be sent.
 
 **Only tested,** mostly against a model that lists every car:
 - Reading and writing the JSON, errors, time limits, the other size limits and shutting down.
+- That the error for a bad `tested` entry gives the right place.
 - That a call ends, and keeps its update until then and no longer.
 - That every call goes through that one table, and so that a second call for an update is `busy`.
 - That pairs get covered at all, other than by fixed vehicles. The proofs would let any other pair
