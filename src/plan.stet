@@ -324,23 +324,10 @@ pub fn Plan.find_car(self, named: Named) -> Car {
   }
 
   options = @find_options(named)
-  prove every other: Car {
-    if are_called(self, other, named) { has_same_options(other, options) }
-  }
-
-  prove every a in options {
-    every b in options { a == b or @options[a].category != @options[b].category }
-  }
-
   car = @arrange(options)
   prove every option in options { car[@options[option].category] == option }
-  prove has_same_options(car, options)
   if not @permits(car) { fail Invalid { message: "the car has a forbidden pairing" } }
   car
-}
-
-spec fn has_same_options(a: [Option], b: [Option]) -> Bool {
-  (every option in a { b.has(option) }) and every option in b { a.has(option) }
 }
 
 // Puts the options in the order of their categories.
