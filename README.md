@@ -3,8 +3,8 @@
 A TCP server that picks a short list of test cars in which every pair of options appears. You send
 the options and the forbidden pairings. It proposes one car at a time, asks whether you can supply
 it, works around your refusals, and ends with the test list and the pairs that are still missing. If
-you list your garage, it also says which vehicle to book for each test, and what the garage lacks. If
-you bring the cars that you've already tested, it carries on from those.
+you list your garage, it also says which vehicle to book for each test, and what the garage lacks.
+If you bring the cars that you've already tested, it carries on from those.
 
     stet build
     tmp/main --listen 127.0.0.1:9000
