@@ -111,7 +111,9 @@ left out: it isn't among the tests, and doesn't book its vehicle.
 
 ## What's proved and what's tested
 The proofs run from your message, once its JSON has been read, to each reply before it's written as
-JSON. They say what's true of a reply that's sent, and not that one always comes.
+JSON. They say what's true of a reply that's sent, and not that one always comes. Nor do they say
+how much gets covered: they'd allow a call that ended early with its pairs `untried`, or that left
+`undecided` every pair that no fixed vehicle has.
 
 **Proved,** for every plan and whatever you answer:
 - **Your plan.** It's rejected just when its options or pairings make no sense or are over the
@@ -134,14 +136,18 @@ JSON. They say what's true of a reply that's sent, and not that one always comes
   cars that you accepted or brought count as coverage.
 - **The report.** It lists each accepted car in order, and then each pair that's still missing,
   once. If the call `finished`, no gap is `untried`.
-- **The reasons.** No permitted car has an `impossible` pair. Some have a `not_in_garage` one, and
-  no listed vehicle can be any of them. Some that you could have supplied have an `unavailable` one,
-  and your refusals and withdrawals rule them all out. You refused at least `attempts` cars that had
-  a `given_up` one. No fixed vehicle that's left could cover an `undecided` one.
-- **Accepting everything.** If you do, and the call finishes, each pair that your garage can supply
-  in a permitted car is covered or `undecided`.
-- **Other calls.** A call only starts once it's been given its update. The table of open calls never
-  gives out one that's taken, and taking or freeing one leaves the others as they were.
+- **The reasons.** If a pair is:
+  - `impossible`, no permitted car has it.
+  - `not_in_garage`, some permitted cars have it, and no listed vehicle can be any of them.
+  - `unavailable`, some permitted cars have it, in your garage if you gave one, and your refusals
+    and withdrawals rule them all out.
+  - `given_up`, you refused at least `attempts` cars that had it.
+  - `undecided`, no fixed vehicle that's left could cover it.
+- **Accepting everything.** If you accept every question and the call finishes, each pair that your
+  garage can supply in a permitted car is covered or `undecided`.
+- **Other calls.** A call only starts once it has reserved its update. The server's table of
+  reservations never gives out an update that's taken, and reserving or freeing one leaves the
+  others as they were.
 
 **Checked on every proposal,** by a check that's proved to be right and that no proposal can skip:
 the car has one option from each category, has no forbidden pairing, covers a new pair, hasn't been
@@ -150,12 +156,14 @@ aim at and improving the car are only tested. If they ever gave a bad car, the c
 dropped and the car wouldn't be sent.
 
 **Only tested,** mostly against a model that lists every car:
-- Reading and writing the JSON, errors, time limits, the other size limits and shutting down.
+- Reading and writing the JSON, which is also what rejects an unknown field, a name of the wrong
+  length, or a category or vehicle that's listed twice.
+- Errors, time limits, the limit on a line and shutting down.
 - That the error for a bad `tested` entry gives the right place.
-- That a call ends, and keeps its update until then and no longer.
+- That a call ends, and ends early only at your `stop` or at the limit on refusals.
+- That a call keeps its update until it ends, and no longer.
 - That every call goes through that one table, and so that a second call for an update is `busy`.
-- That pairs get covered at all, other than by fixed vehicles. The proofs would let any other pair
-  be `undecided`, and only tests show that this takes a search that ran out of budget.
+- That a pair is only `undecided` after a search has run out of budget.
 - That the refusals behind `given_up` were unexplained ones of cars aimed at that pair, and that a
   finished call with a garage doesn't say `given_up` once it can tell that no car is left.
 - That the list from fixed vehicles is about as short as always taking the one with the most new
