@@ -252,10 +252,10 @@ test "the time limits count silence, so anything that arrives restarts them" wit
   })
 }
 
-// Starts a call whose report is more than the network holds unread. Unlike `send`, this leaves the
-// reading to the test.
-fn start_long_call(update: Str) -> listener.Connection {
-  names = json.encode(List.filled_by(30, i => i.zero_pad(100)))
+// Starts a call whose report, at the default size, is more than the network holds unread. Unlike
+// `send`, this leaves the reading to the test.
+fn start_long_call(update: Str, size: Int = 30) -> listener.Connection {
+  names = json.encode(List.filled_by(size, i => i.zero_pad(100)))
   var connection = listener.wrap_outgoing(net.connect("127.0.0.1", 8090).into_id(), 1s)
   connection.send(
     "\{\"type\":\"start\",\"update\":\"{update}\",\"options\":\{\"a\":{names},\"b\":{names}}}\n"
@@ -302,6 +302,60 @@ test "a pause of under 15 minutes changes nothing, wherever it comes" (pause: Pa
   with_server(() => {
     expect replies_with_pause("ota-1", before, Duration.from_seconds(pause))
       == replies_with_pause("ota-1", before, 0s)
+  })
+}
+
+// Stops a call at its first question, and leaves the report unread. It has `size * size` gaps.
+fn stop_long_call(update: Str, size: Int = 30) -> listener.Connection {
+  var connection = start_long_call(update, size)
+  for _ in 0..2 { _ = connection.read_line(1000) }
+  connection.send("\{\"type\":\"stop\"}\n")
+  connection
+}
+
+// Reads up to `count` lines, and fewer if the server closes the connection. A reset fails.
+fn read_lines(edit connection: listener.Connection, count: Int = 1000) -> List<Text> {
+  var lines = List<Text>()
+  while lines.size < count {
+    lines.push((connection.read_line(1000) catch :closed { break }).utf8_lossy())
+  }
+
+  lines
+}
+
+table LateInput | text: Str                           | times: Int {
+  blank_line    | "\n"                                | 1
+  repeated_stop | "\{\"type\":\"stop\"}\n"            | 1
+  late_accept   | "\{\"type\":\"accept\",\"id\":1}\n" | 1
+  part_of_line  | "\{"                                | 1
+  flood         | "too long "                         | 200_000
+}
+
+// After each pause, the caller sends something, and then reads some lines.
+data Delay { pause: Pause, input: LateInput, lines: u8 }
+
+type SideSize = Int where 1 <= it <= 30
+
+test "a report is whole, whatever its size and whatever is sent in its pauses" (
+  size: SideSize,
+  delays: [Delay?; 3],
+) with scenarios {
+  set_time_limit(120s)
+
+  with_server(() => {
+    var prompt = stop_long_call("ota-1", size)
+    whole = read_lines(edit prompt)
+    expect field(whole[size * size..], "gaps") == "{size * size}"
+
+    var connection = stop_long_call("ota-1", size), lines = List<Text>()
+    for delay in delays.filter_map(each => each) {
+      wait(Duration.from_seconds(delay.pause))
+      connection.send(delay.input.text.repeat(delay.input.times))
+      connection.flush()
+      lines.append(read_lines(edit connection, min(delay.lines, whole.size - lines.size - 1)))
+    }
+
+    expect lines + read_lines(edit connection) == whole
   })
 }
 
