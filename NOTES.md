@@ -23,6 +23,8 @@
    unless it's `undecided`.
 9. A pair is never `undecided` while a fixed vehicle that's left could cover it.
 10. A pair in a car that I've brought is never reported as a gap.
+11. Unless the server shuts down, I get my whole report, whatever its size, if I stay within the
+    time limits.
 
 ## Other rules
 - The same `start` and the same answers get the same cars and vehicles.
@@ -46,6 +48,8 @@
 - A withdrawn vehicle still counts in `vehicles` if it's in a test.
 - A pair that was given up or left undecided still counts as covered if a later car has it.
 - The time limits count silence. Anything that arrives restarts them, even a blank line.
+- A report that's still on its way keeps its place in a full server, though its update is free. If
+  the caller runs out of time, it just breaks off, with no `error`.
 - A call that's cut off, times out or meets a shutdown gets no report. A new call can bring its
   accepted cars, but not its refusals or withdrawals. Its update is free again once the server
   notices, which can take until its next question, or 15 minutes if the caller just vanished.

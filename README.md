@@ -53,10 +53,17 @@ stands. Any other error closes the connection: an `invalid` start, `busy` (that 
 call open), `too_long`, `timed_out`, `full` or `shutting_down`.
 
 **Limits:** 2 to 64 categories, 512 options in all, 5,000 vehicles, names of 1 to 100 bytes, lines
-of 1 MiB (the garage and the tested cars are all in one), and 100,000 refusals in a call. You may be
-silent for a minute before your `start`. After it, you may pause for 15 minutes at a time, before an
-answer or while you read the report. With 64 categories of 8 options, it covers the 129,024 pairs
-with about 175 cars, in about a second.
+of 1 MiB (the garage and the tested cars are all in one), and 100,000 refusals in a call. With 64
+categories of 8 options, it covers the 129,024 pairs with about 175 cars, in about a second.
+
+**Time limits:** You may be silent for a minute before your `start`. After it, you may pause for 15
+minutes at a time, before an answer or while you read the report. Whatever you send once the call
+has ended is ignored, except that it restarts the 15 minutes. The connection closes after `done`.
+- The server only sees you read when your system takes more of the report, which it does in steps,
+  usually of up to 400 KB. If you read less than that in 15 minutes, send a blank line now and then.
+- There's no limit on the total time. But once your system has the whole report, the server only
+  ignores your lines for an hour, or until it needs the room for another call. After that a line
+  gets a reset, and some systems then drop what you haven't read.
 
 ## A call with a garage
 `garage` gives each vehicle's name, and what it can be set up as. A vehicle can be any car that
@@ -159,6 +166,7 @@ dropped and the car wouldn't be sent.
 - Reading and writing the JSON, which is also what rejects an unknown field, a name of the wrong
   length, or a category or vehicle that's listed twice.
 - Errors, time limits, the limit on a line and shutting down.
+- That the whole report reaches you, whatever you send meanwhile and wherever you pause.
 - That the error for a bad `tested` entry gives the right place.
 - That a call ends, and ends early only at your `stop` or at the limit on refusals.
 - That a call keeps its update until it ends, and no longer.

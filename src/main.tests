@@ -359,6 +359,38 @@ test "a report is whole, whatever its size and whatever is sent in its pauses" (
   })
 }
 
+test "reading on restarts the time limit, even after closing the sending side" with scenarios {
+  with_server(() => {
+    var connection = stop_long_call("ota-1", 50), lines = List<Text>()
+    if each(false, true) { Net.shutdown(connection.socket) }
+    for _ in 0..3 {
+      wait(14m)
+      lines.append(read_lines(edit connection))
+    }
+
+    expect field(lines[2500..], "gaps") == "2500"
+  })
+}
+
+test "a report that's left unread keeps its place in the server for 15 minutes" with scenarios {
+  scenarios.run(serve_two_calls, () => {
+    _ = List.filled_by(2, i => stop_long_call("unread-{i}"))
+    wait(14m)
+    expect fatal_error(send("a", small_start())) == "full"
+    wait(2m)
+    expect send("b", small_start())[0] == `{"type":"started","update":"ota-1","total":3}`
+  })
+}
+
+test "callers who have read their reports and stay connected don't fill the server" with scenarios {
+  scenarios.run(serve_two_calls, () => {
+    for _ in 0..10 {
+      var connection = stop_long_call("ota-1", 2)
+      expect field(read_lines(edit connection)[4..], "gaps") == "4"
+    }
+  })
+}
+
 test "a shutdown doesn't wait for an answer" with scenarios {
   with_server(() => {
     _ = send("a", small_start())

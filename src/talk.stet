@@ -3,6 +3,7 @@ import net
 import tasks
 import server/listener { Connection }
 import ./call { Call }
+import ./delivery { deliver }
 import ./garage { Garage, has_listing, is_listed_for }
 import ./plan { Invalid, Option, Plan, are_called, has_catalog, has_pairings, is_called, obeys }
 import ./report
@@ -16,6 +17,7 @@ const max_pause = 15m
 
 pub const options: listener.Options = listener.Options {
   shutdown_timeout: 4s,
+  close_wait: max_pause,  // A line sent after the close would get a reset, and not be ignored.
   files_per_connection: 0,
   memory_per_connection: 32 << 20,
   limits: tasks.Limits { cpu: :per_slice(10s), memory: 128 << 20 },
@@ -91,7 +93,7 @@ fn serve(edit connection: Connection, start: wire.Start, entries: [Entry]) {
 
   // This comes before the report, so a caller who has read that can call again at once.
   hold.end()
-  send_report(edit connection, call)
+  deliver(edit connection, max_pause, output => send_report(edit output, call))
 }
 
 fn pick_cars(edit connection: Connection, edit call: Call) {
@@ -214,7 +216,7 @@ fn send_report(edit connection: Connection, call: Call) {
   send(edit connection, call, report.summary(call))
 }
 
-// Only a shutdown cancels a call.
+// Only a shutdown cancels a call, unless its caller is no longer listening.
 fn let_others_run() {
   if not tasks.yield_now() { fail listener.EndReason.draining }
 }

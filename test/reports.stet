@@ -9,6 +9,8 @@ fn main() {
     late_lines(port)
     calling_again(port)
   })
+
+  shutting_down()
 }
 
 fn late_lines(port: net.Port) {
@@ -40,4 +42,16 @@ fn calling_again(port: net.Port) {
     check(Clock.monotonic() - started < 1s, "the connection should close straight after `done`")
     calls.push(call)
   }
+}
+
+// A report that has all been written doesn't hold up a shutdown, though it hasn't been read.
+fn shutting_down() {
+  var calls = List<Unread>(), stopping = Clock.monotonic()
+  with_server(port => {
+    calls = [2, 9].map(categories => stopped_call(port, "unread-{categories}", categories))
+    _ = tasks.sleep(3s)
+    stopping = Clock.monotonic()
+  })
+
+  check(Clock.monotonic() - stopping < 3s, "a shutdown shouldn't wait for a caller to read")
 }
