@@ -146,6 +146,43 @@ test "a plain clash between two categories isn't called undecided in a large pla
   expect call.gaps().count(gap => gap.reason != :impossible) == 0
 }
 
+// Each category is linked to at most one that was drawn before it, so there's no loop. A link
+// follows a rule about versions, or forbids pairings at random.
+fn random_forest(edit rng: random.Rng) -> Plan {
+  sizes = List.filled_by(rng.between(2, 20), _ => rng.between(2, 6))
+  order = rng.sample(List.filled_by(sizes.size, at => at), sizes.size)
+  var forbidden = List<(Int, Int)>()
+  for at in 1..order.size {
+    if rng.chance(0.1) { continue }
+
+    child = order[at]
+    parent = order[if rng.chance(0.7) { at - 1 } else { rng.below(at) }]
+    rule = rng.below(3)
+    for a in 0..sizes[parent] {
+      for b in 0..sizes[child] {
+        is_forbidden = [b < a, (a - b).abs() > 1, rng.chance(0.4)][rule]
+        if is_forbidden {
+          forbidden.push((sizes[..parent].sum() + a, sizes[..child].sum() + b))
+        }
+      }
+    }
+  }
+
+  plan_of(sizes, forbidden)
+}
+
+// With no dead ends to spend, a small plan shows what a large one would do on any budget.
+test "with no loop in the pairings, a caller who accepts everything has no undecided pair" (
+  seed: u64,
+) {
+  set_time_limit(120s)
+
+  var rng = random.new(seed)
+  dead_ends = DeadEnds { per_search: 0, reserve: 0 }
+  call = run(Call.with_dead_ends(random_forest(edit rng), default_attempts, dead_ends), _ => true)
+  expect call.gaps().count(gap => gap.reason != :impossible) == 0
+}
+
 test "a refusal isn't blamed for a pair that the plan may rule out by itself" {
   // No car has the pair (0, 2), since it leaves only options that clash in the last two categories.
   plan = plan_of([2, 1, 2, 2], forbidden: [(0, 3), (0, 5), (4, 6)])
