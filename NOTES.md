@@ -25,6 +25,8 @@
 10. A pair in a car that I've brought is never reported as a gap.
 11. Unless the server shuts down, I get my whole report, whatever its size, if I stay within the
     time limits.
+12. With no garage, and pairings that link the categories with no loop, no pair is `undecided` if I
+    accept everything.
 
 ## Other rules
 - The same `start` and the same answers get the same cars and vehicles.

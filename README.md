@@ -48,6 +48,9 @@ those that are in a car that you've accepted or brought. At the end, `covered + 
 | `undecided` | The pairings are so tangled that the search couldn't tell whether a car is left, or else whether it's the plan, the garage or your answers that leave none. The call's hard pairs share one budget, so a car may well exist, though not in a fixed vehicle that's left. |
 | `untried` | The call ended first: its `ending` is `stopped` or `too_many_refusals`. |
 
+A forbidden pairing links two categories. If the links form chains or trees, with no loop, and you
+have no garage and accept everything, no pair is `undecided`.
+
 An error is `{"type":"error","code":…,"message":…}`. After an `invalid` answer, the question still
 stands. Any other error closes the connection: an `invalid` start, `busy` (that update already has a
 call open), `too_long`, `timed_out`, `full` or `shutting_down`.
@@ -171,7 +174,8 @@ dropped and the car wouldn't be sent.
 - That a call ends, and ends early only at your `stop` or at the limit on refusals.
 - That a call keeps its update until it ends, and no longer.
 - That every call goes through that one table, and so that a second call for an update is `busy`.
-- That a pair is only `undecided` after a search has run out of budget.
+- That a pair is only `undecided` after a search has run out of budget, and that none is if the
+  links have no loop, there's no garage and you accept everything.
 - That the refusals behind `given_up` were unexplained ones of cars aimed at that pair, and that a
   finished call with a garage doesn't say `given_up` once it can tell that no car is left.
 - That the list from fixed vehicles is about as short as always taking the one with the most new

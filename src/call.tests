@@ -184,9 +184,11 @@ test "with no loop in the pairings, a caller who accepts everything has no undec
 }
 
 test "a refusal isn't blamed for a pair that the plan may rule out by itself" {
-  // No car has the pair (0, 2), since it leaves only options that clash in the last two categories.
-  plan = plan_of([2, 1, 2, 2], forbidden: [(0, 3), (0, 5), (4, 6)])
-  for (per_search, reason) in [(0, Reason.undecided), (1, :impossible)] {
+  // No car has the pair (0, 2). It leaves two options in each of the last three categories, which
+  // all have to differ, and it takes two dead ends to see that.
+  alike = [(3, 6), (3, 9), (6, 9), (4, 7), (4, 10), (7, 10)]
+  plan = plan_of([2, 1, 3, 3, 3], forbidden: [(0, 5), (0, 8), (0, 11)] + alike)
+  for (per_search, reason) in [(0, Reason.undecided), (2, :impossible)] {
     var call = Call.with_dead_ends(plan, default_attempts, DeadEnds { per_search, reserve: 0 })
     expect call.next_car() is not none
     call.refuse([2])

@@ -275,12 +275,57 @@ pub fn Space.find_car(
   budget += trial
   if outcome is not :undecided or trial > 0 { return outcome }  // It wasn't stopped by dead ends.
 
+  pruned = @choose_and_prune(pair, refused, rank, among)
+  if pruned is not :undecided { return pruned }
+
   // If the plan is tangled all over, so small a sample would only mislead the fresh start.
   if blame.count(dead_ends => dead_ends > 0) > max_clash_size {
     blame = List.filled(@spans.size, 0)
   }
 
   @backtrack(pair, refused, edit budget, edit blame, rank, max_skips, among)
+}
+
+// Prunes after each choice, and never takes one back. That's slower than backtracking in an easy
+// plan, but it follows each choice along any chain of pairings. If those link the categories with
+// no loop, each option that survives pruning is in a car, so only a refused car can leave it
+// undecided.
+fn Space.choose_and_prune(
+  self,
+  pair: Pair,
+  refused: Set<Car>,
+  rank: fn([Option], Option) -> F64,
+  among: BitSet,
+) -> Outcome {
+  proved require joins(@partners, pair.low, pair.high)
+  proved require among.has(pair.low) and among.has(pair.high)
+  claim is_answer(result, self, pair, refused, among)
+
+  var options = copy among, chosen: List<Option> = [pair.low, pair.high]
+  @settle_on(pair.low, edit options)
+  @settle_on(pair.high, edit options)
+  @prune(edit options)
+  if not options.has(pair.low) { return :no_car }
+
+  for choice in @choices_beside(pair) {
+    invariant contains(chosen, pair) and is_within(chosen, among) and among.has_all(options)
+
+    (_, option) = choice.ranked(options, each => rank(chosen, each)).first() else return :undecided
+    chosen.push(option)
+    if choice.count(options) > 1 {
+      @settle_on(option, edit options)
+      @prune(edit options)
+    }
+  }
+
+  car = chosen.sorted()
+  if @has_car(car) and not refused.has(car) { :found(car) } else { :undecided }
+}
+
+// Keeps just the option, and those that can go with it.
+fn Space.settle_on(self, option: Option, edit options: BitSet) {
+  options.retain_all(@partners[option])
+  options.add(option)
 }
 
 fn Space.backtrack(
