@@ -1,8 +1,13 @@
 // Runs the built server on large plans whose pairings follow a plain rule.
 import net
-import ./support/caller { Named, call, check, pairing, with_server }
+import ./support/caller { Named, call, check, pairing, pigeonholes, with_server }
 
-fn main() { with_server(port => versions(port)) }
+fn main() {
+  with_server(port => {
+    versions(port)
+    useless_option(port)
+  })
+}
 
 // Forbids the versions of neighboring categories that don't go together. Each category has 16.
 fn chain(categories: Int, go_together: fn(Int, Int) -> Bool) -> List<Named> {
@@ -34,4 +39,19 @@ fn versions(port: net.Port) {
 
   check(close.covered == 17_560 and close.gaps == 10_010, "close versions should be covered")
   check(has_longest_climb, "a pair that leaves no choice between its options should be covered")
+}
+
+// The ECUs need different addresses, and the legacy gateway, which is option 0, leaves one too few.
+fn useless_option(port: net.Port) {
+  for (ecus, covered) in [(13, 12_337), (20, 72_600)] {
+    forbidden = pigeonholes(ecus, ecus, first: 1)
+      + List.filled_by(ecus, at => pairing(0, 0, at + 1, ecus - 1))
+    report = call(port, "ecus", [2] + List.filled(ecus, ecus), forbidden, _ => true)
+
+    // No permitted car has legacy, so its pairs are all among the gaps.
+    check(
+      report.covered == covered and report.gaps == ecus * (ecus - 1),
+      "only legacy's pairs should be gaps",
+    )
+  }
 }

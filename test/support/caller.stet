@@ -54,11 +54,11 @@ pub fn pairing(category: Int, option: Int, other_category: Int, other_option: In
   Map.of_pairs([("{category}", "{option}"), ("{other_category}", "{other_option}")])
 }
 
-// Forbids any two categories to have the same option.
-pub fn pigeonholes(categories: Int, size: Int) -> List<Named> {
+// Forbids any two of the categories from `first` on to have the same option.
+pub fn pigeonholes(categories: Int, size: Int, first: Int = 0) -> List<Named> {
   var forbidden = List<Named>()
-  for b in 0..categories {
-    for a in 0..b {
+  for b in first..first + categories {
+    for a in first..b {
       forbidden.append(List.filled_by(size, option => pairing(a, option, b, option)))
     }
   }
