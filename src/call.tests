@@ -1,6 +1,6 @@
 import random
 import ./helpers {
-  Model, garage_of, has_both, pigeonhole_plan, plan_of, random_vehicles, random_world,
+  Model, garage_of, has_both, pigeonhole_plan, plan_of, random_trap, random_vehicles, random_world,
 }
 import ./picker { DeadEnds }
 
@@ -181,6 +181,25 @@ test "with no loop in the pairings, a caller who accepts everything has no undec
   dead_ends = DeadEnds { per_search: 0, reserve: 0 }
   call = run(Call.with_dead_ends(random_forest(edit rng), default_attempts, dead_ends), _ => true)
   expect call.gaps().count(gap => gap.reason != :impossible) == 0
+}
+
+test "useless options cost no other pair its test" (seed: u64) {
+  set_time_limit(120s)
+
+  var rng = random.new(seed)
+  ecus = rng.between(6, 8)
+  (world, useless) = random_trap(ecus, rng.between(1, 3), edit rng)
+  plan = world.plan()
+
+  // Each of these vehicles has one address for the same ECU, so together they can be any car.
+  first = world.sizes[..world.sizes.find(ecus) else panic("there's an ECU")].sum()
+  vehicles: List<List<Int>> = List.filled_by(ecus, i => [first + i])
+  garage = if rng.chance(0.5) { garage_of(plan, vehicles) } else { Garage.unlisted() }
+
+  dead_ends = DeadEnds { per_search: 10, reserve: rng.below(3000) }
+  call = run(Call.with_dead_ends(plan, default_attempts, dead_ends, garage), _ => true)
+  expect call.gaps().filter(gap => not useless.has(gap.pair.low) and not useless.has(gap.pair.high))
+    == []
 }
 
 test "a refusal isn't blamed for a pair that the plan may rule out by itself" {

@@ -55,6 +55,28 @@ pub fn random_world(edit rng: random.Rng) -> World {
   World { sizes, forbidden: free.pairs().filter(_ => rng.chance(share)) }
 }
 
+// The ECUs' categories need different addresses, and have just enough. Each gateway's category has
+// one option that takes an address away, so no car has it, but only backtracking can show that.
+// Returns those useless options too.
+pub fn random_trap(ecus: Int, gateways: Int, edit rng: random.Rng) -> (World, List<Int>) {
+  var sizes = List.filled(ecus, ecus) + List.filled(gateways, 2)
+  rng.shuffle(edit sizes)
+  categories = World { sizes, forbidden: [] }.categories()
+  addresses = categories.filter(options => options.size == ecus)
+  useless = categories.filter(options => options.size == 2).map(options => options[rng.below(2)])
+
+  var forbidden = List<(Int, Int)>()
+  for at, ecu in addresses {
+    for earlier in addresses[..at] {
+      forbidden.append(List.filled_by(ecus, i => (earlier[i], ecu[i])))
+    }
+
+    for option in useless { forbidden.push((min(option, ecu[0]), max(option, ecu[0]))) }
+  }
+
+  (World { sizes, forbidden }, useless)
+}
+
 pub fn World.plan(self) -> Plan { plan_of(@sizes, @forbidden) }
 
 // The pairs that have to be tested.
