@@ -51,6 +51,12 @@ those that are in a car that you've accepted or brought. At the end, `covered + 
 A forbidden pairing links two categories. If the links form chains or trees, with no loop, and you
 have no garage and accept everything, no pair is `undecided`.
 
+An option that's in no car can mislead the searches for other pairs. So if some option is in none of
+your tests by the end, each `undecided` pair whose two options are both in tests gets a second
+round, with a new budget, in which such options are tried last. That's the limit: there's no third
+round, and none for a pair with an option that's in no test, or if every option is in one. A pair
+that's hard for another reason may still be `undecided`.
+
 An error is `{"type":"error","code":…,"message":…}`. After an `invalid` answer, the question still
 stands. Any other error closes the connection: an `invalid` start, `busy` (that update already has a
 call open), `too_long`, `timed_out`, `full` or `shutting_down`.
@@ -176,6 +182,7 @@ dropped and the car wouldn't be sent.
 - That every call goes through that one table, and so that a second call for an update is `busy`.
 - That a pair is only `undecided` after a search has run out of budget, and that none is if the
   links have no loop, there's no garage and you accept everything.
+- The second round for `undecided` pairs.
 - That the refusals behind `given_up` were unexplained ones of cars aimed at that pair, and that a
   finished call with a garage doesn't say `given_up` once it can tell that no car is left.
 - That the list from fixed vehicles is about as short as always taking the one with the most new

@@ -74,16 +74,29 @@ test "a call that carries on keeps every rule when its searches run out of budge
   )
 }
 
+// The other small worlds are seldom hard enough to get a second round.
+test "a call keeps every rule when a useless option misleads its searches" (seed: u64) {
+  dead_ends = DeadEnds { per_search: 0, reserve: each(0, 3) }
+  check_random_call(
+    seed,
+    dead_ends,
+    may_be_undecided: true,
+    has_garage: each(false, true),
+    has_trap: true,
+  )
+}
+
 fn check_random_call(
   seed: u64,
   dead_ends: DeadEnds,
   may_be_undecided: Bool,
   has_garage: Bool = false,
   brings_cars: Bool = false,
+  has_trap: Bool = false,
 ) {
   var rng = random.new(seed)
   var model = Model {
-    world: random_world(edit rng),
+    world: if has_trap { random_trap(4, 2, edit rng).0 } else { random_world(edit rng) },
     attempts: rng.between(1, 20),
     may_be_undecided,
   }
@@ -200,6 +213,23 @@ test "useless options cost no other pair its test" (seed: u64) {
   call = run(Call.with_dead_ends(plan, default_attempts, dead_ends, garage), _ => true)
   expect call.gaps().filter(gap => not useless.has(gap.pair.low) and not useless.has(gap.pair.high))
     == []
+}
+
+test "a useless option doesn't use up the reserve that another pair needs" {
+  // Option 81 takes an address from all nine ECUs. So do 83 and 85 together, from a group of four.
+  var forbidden = List<(Int, Int)>()
+  for (first, size) in [(0, 9), (87, 4)] {
+    for b in 0..size * size {
+      for a in b % size..b by size { forbidden.push((first + a, first + b)) }
+    }
+  }
+
+  forbidden.append(List.filled_by(9, ecu => (ecu * 9, 81)))
+  forbidden.extend([(83, 87), (83, 91), (85, 95), (85, 99)])
+  plan = plan_of(List.filled(9, 9) + [2, 2, 2] + List.filled(4, 4), forbidden)
+  dead_ends = DeadEnds { per_search: 0, reserve: 1000 }
+  call = run(Call.with_dead_ends(plan, default_attempts, dead_ends), _ => true)
+  expect call.gaps().has(Gap { pair: Pair(83, 85), reason: :impossible })
 }
 
 test "a refusal isn't blamed for a pair that the plan may rule out by itself" {

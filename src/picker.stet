@@ -73,7 +73,7 @@ pub type Attempts = Int where it >= 1
 pub const default_attempts = 10
 
 // How many dead ends the searches may meet. Each gets `per_search`. A harder one draws on a reserve
-// for the whole call, so that a plan in which every pair is hard still finishes.
+// for the whole round, so that a plan in which every pair is hard still finishes.
 pub data DeadEnds { per_search: Int = 100, reserve: Int = 5_000_000 }
 const max_dead_ends = 50_000  // in one search
 
@@ -104,6 +104,7 @@ pub type Picker {
   known_possible: Set<Pair> = Set(),  // pairs that have been seen in a permitted car
   known_in_garage: Set<Pair> = Set(),  // the same, for a car that a listed vehicle can be
   dead_ends: DeadEnds,
+  second_reserve: Int?,             // the reserve for the second round, until that begins
   rng: random.Rng = random.new(1),  // The seed is fixed, so that the same call gets the same cars.
 }
   claim every _, reason in @gaps { reason != :untried }
@@ -161,6 +162,7 @@ pub fn Picker.new(
     left: fleet,
     attempts,
     dead_ends,
+    second_reserve: dead_ends.reserve,
     candidates: candidates_for(plan),
   }
 }
@@ -180,6 +182,11 @@ pub fn Picker.pick(edit self, ledger: Ledger) -> Pick {
   }
 
   target = @prospects.best_target() else {
+    if @second_reserve.take() is some(reserve) {
+      @begin_second_round(reserve, ledger)
+      return :set_aside
+    }
+
     // Without a garage, `given_up` stands even if no car is left.
     if not ledger.garage.is_listed { return :finished }
     @review(@to_review.pop() else return :finished, ledger)
@@ -211,6 +218,29 @@ proof fn leaves_no_fixed_vehicle(fleet: Fleet, space: Space, ledger: Ledger, pai
   }
 
   claim has_no_fixed_vehicle_left(ledger, pair)
+}
+
+// An option that's in no test by now may be in no car at all. Its open pairs will have drawn other
+// pairs' searches to it, and used up the reserve. So those pairs get another try, away from it.
+fn Picker.begin_second_round(edit self, reserve: Int, ledger: Ledger) {
+  proved require @matches(ledger)
+  claim @matches(ledger) and @tracks_all_of(old self)
+
+  var unused = BitSet().complement(ledger.plan.options.size)
+  for car in ledger.accepted {
+    for option in car { unused.remove(option) }
+  }
+
+  if unused.is_empty() { return }
+
+  @available.avoid(unused)
+  @permitted.avoid(unused)
+  for pair in ledger.missing {
+    if @reason(pair) == :undecided and not unused.has(pair.low) and not unused.has(pair.high) {
+      @prospects.reopen(pair)
+      @dead_ends.reserve = reserve
+    }
+  }
 }
 
 // A pair that was given up gets a more telling reason if it turns out that no car is left for it.

@@ -48,6 +48,15 @@ pub fn Prospects.close(edit self, pair: Pair) {
   @open[pair.high].remove(pair.low)
 }
 
+pub fn Prospects.reopen(edit self, pair: Pair) {
+  claim every other: Pair {
+    @is_open(other) == ((old self).is_open(other) or other == pair)
+  }
+
+  @open[pair.low].add(pair.high)
+  @open[pair.high].add(pair.low)
+}
+
 pub fn Prospects.note_accepted(edit self, car: [Option]) {
   claim every pair: Pair {
     @is_open(pair) == ((old self).is_open(pair) and not contains(car, pair))

@@ -12,6 +12,7 @@ pub type Space {
   categories: List<Size>,  // for each option, its category
   // for each option, those in other categories that can go with it
   pub readonly partners: List<BitSet>,
+  avoided: BitSet = BitSet(),  // options that a search tries last, however they rank
 }
   claim @partners.size == @categories.size
     and every category in @categories { category < @spans.size }
@@ -100,6 +101,12 @@ pub fn Space.rule_out(edit self, shortage: Shortage) {
     :option(option) => for other in @partners[option].list() { @separate(option, other) }
     :pair(pair) => @separate(pair.low, pair.high)
   }
+}
+
+pub fn Space.avoid(edit self, options: BitSet) {
+  claim every car: Car { @allows(car) == (old self).allows(car) }
+
+  @avoided = options
 }
 
 fn Space.separate(edit self, a: Size, b: Size) {
@@ -310,7 +317,8 @@ fn Space.choose_and_prune(
   for choice in @choices_beside(pair) {
     invariant contains(chosen, pair) and is_within(chosen, among) and among.has_all(options)
 
-    (_, option) = choice.ranked(options, each => rank(chosen, each)).first() else return :undecided
+    (_, option) =
+      choice.ranked(options, @avoided, each => rank(chosen, each)).first() else return :undecided
     chosen.push(option)
     if choice.count(options) > 1 {
       @settle_on(option, edit options)
@@ -518,7 +526,7 @@ fn Search.complete(edit self, candidates: BitSet, rank: fn([Option], Option) -> 
   proof has_a_candidate(@space, @among, @car, @remaining, candidates, @remaining[at])
   choice = @remaining.swap_remove(at)
   category = choice.category
-  ranked = choice.ranked(candidates, option => rank(@chosen, option))
+  ranked = choice.ranked(candidates, @space.avoided, option => rank(@chosen, option))
   for tried, (_, option) in ranked {
     invariant identical(@space, old @space)
       and identical(@among, old @among)
@@ -575,7 +583,12 @@ fn Search.complete(edit self, candidates: BitSet, rank: fn([Option], Option) -> 
 }
 
 // Returns the category's candidates with their ranks, highest first.
-fn Choice.ranked(self, candidates: BitSet, rank: fn(Option) -> F64) -> List<(F64, Option)> {
+fn Choice.ranked(
+  self,
+  candidates: BitSet,
+  avoided: BitSet,
+  rank: fn(Option) -> F64,
+) -> List<(F64, Option)> {
   claim every option: Option {
     result.any(each => each.1 == option) == (@span.has(option) and candidates.has(option))
   }
@@ -587,7 +600,9 @@ fn Choice.ranked(self, candidates: BitSet, rank: fn(Option) -> F64) -> List<(F64
         == (@span.from <= option < number and candidates.has(option))
     }
 
-    if candidates.has(number) { ranked.push((rank(Option(number)), Option(number))) }
+    if not candidates.has(number) { continue }
+    score = if avoided.has(number) { -F64.infinity() } else { rank(Option(number)) }
+    ranked.push((score, Option(number)))
   }
 
   ranked.sort_by(((score, _)) => -score)
