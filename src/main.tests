@@ -114,6 +114,58 @@ test "the caller chooses when to give up on a pair" with scenarios {
   })
 }
 
+// Runs a call that forbids nothing, refusing just the cars with both ev and EU. Returns every line.
+fn refuse_ev_in_eu(versions: Int, attempts: Int) -> List<Text> {
+  var options = Map<Text, List<Text>>()
+  options["engine"] = ["ev", "v8"]
+  options["region"] = ["EU", "US"]
+  if versions > 0 {
+    options["software"] = List.filled_by(versions, i => "s{i + 1}")
+  }
+
+  var lines = send(
+    "a",
+    "\{\"type\":\"start\",\"update\":\"ota-1\",\"attempts\":{attempts},"
+      + "\"options\":{json.encode(options)}}",
+  )
+
+  while of_type(lines.last_items(1), "ask") is [question] {
+    id = json.parse(question).at("id").int()
+    is_refused = option_names(question, "car")[..2] == ["ev", "EU"]
+    lines.append(send("a", if is_refused { refuse(id) } else { accept(id) }))
+  }
+
+  lines
+}
+
+test "a pair whose only car was refused is unavailable, though it's out of attempts"
+    with scenarios {
+  with_server(() => {
+    expect refuse_ev_in_eu(versions: 0, attempts: 1).last_items(3) == [
+      `{"type":"gap","pair":{"engine":"ev","region":"EU"},"reason":"unavailable"}`,
+      `{"type":"done","ending":"finished","tests":3,"refused":1,"covered":3,"gaps":1,"total":4}`,
+      "(closed)",
+    ]
+  })
+}
+
+test "a pair whose last attempt was its last car is unavailable" with scenarios {
+  with_server(() => {
+    lines = refuse_ev_in_eu(versions: 2, attempts: 2)
+    done = of_type(lines, "done")
+    expect field(done, "ending") == `"finished"` and gaps_for(lines, "unavailable") == ["ev+EU"]
+    expect field(done, "refused") == "2" and field(done, "covered") == "11"
+  })
+}
+
+test "a pair is only given up while it has a car left" with scenarios {
+  with_server(() => {
+    lines = refuse_ev_in_eu(versions: 4, attempts: each(1, 2, 3, 4))
+    asked = cars(lines, "ask").count(car => car.starts_with("ev/EU/"))
+    expect gaps_for(lines, if asked < 4 { "given_up" } else { "unavailable" }).has("ev+EU")
+  })
+}
+
 test "a caller who stops early gets the report so far" with scenarios {
   with_server(() => {
     _ = send("a", small_start())
