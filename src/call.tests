@@ -379,6 +379,23 @@ test "with a garage, a pair that's out of attempts and of cars is unavailable" {
   expect call.gaps().count(gap => gap.reason == :unavailable) == 3
 }
 
+test "a pair doesn't stay given up once it's lacked, even with no budget" (seed: u64) {
+  var rng = random.new(seed)
+  plan = random_trap(6, 4, edit rng).0.plan()
+  garage = if each(false, true) { garage_of(plan, [[]]) } else { Garage.unlisted() }
+  var call = Call.with_dead_ends(plan, 1, DeadEnds { per_search: 0, reserve: 0 }, garage)
+  var lacked = List<Option>()
+  while call.next_car() is some(car) {
+    lacking = rng.sample(car, Int(rng.chance(0.1))).map(number => Option(number))
+    call.refuse(lacking)
+    lacked.extend(lacking)
+  }
+
+  for gap in call.gaps().filter(each => each.reason == :given_up) {
+    expect not lacked.has(gap.pair.low) and not lacked.has(gap.pair.high)
+  }
+}
+
 test "a garage doesn't stop a pair from being given up while cars are left" {
   plan = plan_of([2; 16])
   call = run(Call(plan, 3, garage_of(plan, [[0], [1]])), _ => false)

@@ -219,7 +219,10 @@ pub fn Model.check_gaps(self, gaps: [((Int, Int), Reason)]) {
       :unavailable => expect not listed.is_empty() and left.is_empty()
       :given_up => {
         expect cars.count(car => @refused.has(car)) >= @attempts
-        expect @garage is none or @may_be_undecided or not left.is_empty()
+        expect @may_be_undecided or not left.is_empty()
+
+        // It takes no budget to tell that the caller lacks the pair, or one of its options.
+        expect not @lacking.any(options => options.all(option => [pair.0, pair.1].has(option)))
       }
       :undecided => expect @may_be_undecided and not left.any(at => @is_fixed(at))
       :untried => panic("a call that ran to its end can't leave a pair untried")
