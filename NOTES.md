@@ -27,6 +27,7 @@
     time limits.
 12. With no garage, and pairings that link the categories with no loop, no pair is `undecided` if I
     accept everything.
+13. A call that finishes never says `given_up` for a pair once it can tell that no car is left.
 
 ## Other rules
 - The same `start` and the same answers get the same cars and vehicles.
@@ -42,8 +43,7 @@
 - A forbidden pairing is never a gap.
 - If no car is left for a pair, but the search can't tell which reason comes first, the gap is
   `undecided`. So `not_in_garage` always means that some permitted car has the pair.
-- With a garage, a pair that's out of attempts and has no car left is `unavailable` in a call that
-  finishes. Without a garage it's `given_up`.
+- A call that ends early may say `given_up` for a pair that has no car left.
 - `stop` reports at once. A pair that the server hadn't reached is `untried`, even if no vehicle has
   it, so only a call that finishes has the whole shopping list.
 - A refusal with `lacking` doesn't use up an attempt, and doesn't undo an earlier acceptance.

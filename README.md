@@ -44,8 +44,8 @@ those that are in a car that you've accepted or brought. At the end, `covered + 
 | `impossible` | Every car with this pair has a forbidden pairing. |
 | `not_in_garage` | There are permitted cars with this pair, but no vehicle that you listed, withdrawn or not, can be one. These are your shopping list. |
 | `unavailable` | There are permitted cars with this pair, in your garage if you gave one, but your refusals and withdrawals leave none of them. |
-| `given_up` | You refused `attempts` cars that were aimed at it. Another might be available. |
-| `undecided` | The pairings are so tangled that the search couldn't tell whether a car is left, or else whether it's the plan, the garage or your answers that leave none. The call's hard pairs share one budget, so a car may well exist, though not in a fixed vehicle that's left. |
+| `given_up` | You refused `attempts` cars that were aimed at it. Another might be available. A call that finishes says `unavailable` instead if it can tell that none is left. |
+| `undecided` | The pairings are so tangled that the search couldn't tell whether a car is left, or else whether it's the plan, the garage or your answers that leave none. The hard pairs in a round share one budget, so a car may well exist, though not in a fixed vehicle that's left. |
 | `untried` | The call ended first: its `ending` is `stopped` or `too_many_refusals`. |
 
 A forbidden pairing links two categories. If the links form chains or trees, with no loop, and you
@@ -184,7 +184,7 @@ dropped and the car wouldn't be sent.
   links have no loop, there's no garage and you accept everything.
 - The second round for `undecided` pairs.
 - That the refusals behind `given_up` were unexplained ones of cars aimed at that pair, and that a
-  finished call with a garage doesn't say `given_up` once it can tell that no car is left.
+  finished call doesn't say `given_up` once it can tell that no car is left.
 - That the list from fixed vehicles is about as short as always taking the one with the most new
   pairs. On the tests' random garages, it's at most a tenth longer.
 - That calls which run side by side get the replies that they'd get alone. They do share the

@@ -106,10 +106,11 @@ test "one refusal can rule out an option" with scenarios {
   })
 }
 
-test "the caller chooses when to give up on a pair" with scenarios {
+test "the caller chooses when to give up on a pair, and a call that's stopped says so"
+    with scenarios {
   with_server(() => {
     _ = send("a", small_start().replace(`"update"`, `"attempts":1,"update"`))
-    lines = send("a", "{refuse(1)}\n{accept(2)}\n{accept(3)}")
+    lines = send("a", "{refuse(1)}\n\{\"type\":\"stop\"}")
     expect lines.has(`{"type":"gap","pair":{"engine":"ev","region":"US"},"reason":"given_up"}`)
   })
 }

@@ -130,6 +130,7 @@ pub spec fn Picker.matches(self, ledger: Ledger) -> Bool {
     and @left.mirrors(ledger.garage, ledger.withdrawn, @available)
     and (every pair in @known_possible { is_possible(ledger.plan, pair) })
     and (every pair in @known_in_garage { can_supply(ledger.garage, ledger.plan, pair) })
+    and (every pair in @to_review { can_supply(ledger.garage, ledger.plan, pair) })
     and (every pair, count in @failed_attempts { count <= refusals_with(ledger.refused, pair) })
     and every pair, reason in @gaps { explains(reason, pair, ledger, @attempts) }
 }
@@ -187,8 +188,6 @@ pub fn Picker.pick(edit self, ledger: Ledger) -> Pick {
       return :set_aside
     }
 
-    // Without a garage, `given_up` stands even if no car is left.
-    if not ledger.garage.is_listed { return :finished }
     @review(@to_review.pop() else return :finished, ledger)
     return :set_aside
   }
@@ -243,18 +242,15 @@ fn Picker.begin_second_round(edit self, reserve: Int, ledger: Ledger) {
   }
 }
 
-// A pair that was given up gets a more telling reason if it turns out that no car is left for it.
+// A pair that was given up did have a car, so if none is left, it's the answers that took them.
 fn Picker.review(edit self, pair: Pair, ledger: Ledger) {
-  proved require @matches(ledger)
+  proved require @matches(ledger) and can_supply(ledger.garage, ledger.plan, pair)
   claim @matches(ledger) and @tracks_all_of(old self)
 
   if not ledger.missing.has(pair) { return }
 
   holders = @left.holders(@available, pair, ledger.refused)
-  if @find_car(pair, holders, ledger.refused) is not :no_car { return }
-
-  reason = @explain_no_car(pair, ledger)
-  if reason != :undecided { @set_aside(pair, reason) }
+  if @find_car(pair, holders, ledger.refused) is :no_car { @set_aside(pair, :unavailable) }
 }
 
 pub fn Picker.note_accepted(edit self, car: Car) {
@@ -275,6 +271,7 @@ pub fn Picker.note_refused(
   after: ProofOnly<Ledger>,
 ) {
   proved require @matches(before) and @aimed(car) and adds_refusal(before, after, car, shortage)
+  proved require is_permitted(before.plan, car) and is_in_garage(before.garage, car)
   claim @matches(after) and @tracks_all_of(old self)
 
   prove every pair: Pair {
