@@ -230,16 +230,16 @@ fn Picker.begin_second_round(edit self, reserve: Int, ledger: Ledger) {
     for option in car { unused.remove(option) }
   }
 
-  if unused.is_empty() { return }
+  pairs = ledger.missing.filter(pair => {
+    @reason(pair) == :undecided and not unused.has(pair.low) and not unused.has(pair.high)
+  })
+
+  if unused.is_empty() or pairs.is_empty() { return }
 
   @available.avoid(unused)
   @permitted.avoid(unused)
-  for pair in ledger.missing {
-    if @reason(pair) == :undecided and not unused.has(pair.low) and not unused.has(pair.high) {
-      @prospects.reopen(pair)
-      @dead_ends.reserve = reserve
-    }
-  }
+  @dead_ends.reserve = reserve
+  for pair in pairs { @prospects.reopen(pair) }
 }
 
 // A pair that was given up did have a car, so if none is left, it's the answers that took them.
