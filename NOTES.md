@@ -1,11 +1,7 @@
 # Notes
 
 ## Open questions
-- **Should a car in `tested` be listed if it covers no pair that the cars before it don't?** The
-  ticket says that every car that's brought counts as accepted, but SPEC.md and rule 2 say that each
-  accepted car covers a new pair. We keep the rule. Such a car, a repeat for instance, is checked
-  like any other and then left out: it isn't among the tests, and doesn't book its vehicle. The
-  start is still valid, and no coverage is lost.
+None.
 
 ## Rules that must always hold
 1. I'm never asked for a car that contains a pairing that I forbade.
