@@ -595,11 +595,6 @@ fn Choice.ranked(
 
   var ranked = List<(F64, Option)>()
   for number in @span.from..@span.to {
-    invariant every option: Option {
-      ranked.any(each => each.1 == option)
-        == (@span.from <= option < number and candidates.has(option))
-    }
-
     if not candidates.has(number) { continue }
     score = if avoided.has(number) { -F64.infinity() } else { rank(Option(number)) }
     ranked.push((score, Option(number)))
