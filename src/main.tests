@@ -997,3 +997,78 @@ test "a call that was stopped can be carried on from its tests" with scenarios {
     expect lines[..20] == tests and field(of_type(lines, "done"), "covered") == "492"
   })
 }
+
+// A plan with four pairs, and any further members.
+fn free_start(members: Str = "") -> Text {
+  `{"type":"start","update":"ota-1","options":{"engine":["ev","v8"],"region":["EU","US"]}`
+    + members
+    + "}"
+}
+
+fn invalid_message(lines: [Text]) -> Text {
+  error = json.parse(lines[0])
+  expect error.at("code").text() == "invalid"
+  error.at("message").text()
+}
+
+test "lines may come all at once, and end in a carriage return and a newline" with scenarios {
+  lines: List<Text> = [small_start(), accept(1), refuse(2), accept(3)]
+  with_server(() => {
+    replies = exchange("b", lines.join("\r\n") + "\r\n")
+    expect replies.size == 9 and replies == send_all(lines)
+  })
+}
+
+test "a line may have 1 MiB, and no more" with scenarios {
+  with_server(() => {
+    expect field(send("a", free_start().pad_end(1 << 20))[..1], "total") == "4"
+    expect fatal_error(send("b", free_start().pad_end((1 << 20) + 1))) == "too_long"
+  })
+}
+
+test "the first message has to be a start" with scenarios {
+  with_server(() => {
+    expect invalid_message(send("a", accept(1))) == "the first message must be a start"
+    expect invalid_message(send("b", `{"type":"stop"}`)) == "the first message must be a start"
+    expect invalid_message(send("c", withdraw(1)))
+      == `"type": must be start, accept, refuse or stop`
+  })
+}
+
+test "a call with a garage lists `withdraw` among the messages, and stops at once" with scenarios {
+  with_server(() => {
+    _ = send("a", free_start(`,"garage":{"A":{"engine":["ev"]}}`))
+    expect invalid_message(send("a", `{"type":"hello"}`))
+      == `"type": must be start, accept, refuse, withdraw or stop`
+    expect field(send("a", `{"type":"stop","id":1}`), "code") == `"invalid"`
+
+    lines = send("a", `{"type":"stop"}`)
+    expect gaps_for(lines, "untried") == ["ev+EU", "ev+US", "v8+EU", "v8+US"]
+    expect lines[4..] == [
+      `{"type":"done","ending":"stopped","tests":0,"vehicles":0,"refused":0,"covered":0,"gaps":4,"total":4}`,
+      "(closed)",
+    ]
+  })
+}
+
+test "a start's plan is checked first, then its garage, and then its tested cars" with scenarios {
+  tested = `,"tested":[{"car":{"engine":"ev"}}]`
+  garage = `,"garage":{"A":{"region":["JP"]}}`
+  forbidden = `,"forbidden":[{"engine":"v6","region":"EU"}]`
+  with_server(() => {
+    expect invalid_message(send("a", free_start(tested + garage + forbidden)))
+      == "engine has no option v6"
+    expect invalid_message(send("b", free_start(tested + garage)))
+      == "vehicle A: region has no option JP"
+    expect invalid_message(send("c", free_start(tested))) == "tested entry 1: the car has no region"
+  })
+}
+
+test "a start for a busy update is read, but its plan isn't checked" with scenarios {
+  with_server(() => {
+    _ = send("a", free_start())
+    expect fatal_error(send("b", free_start(`,"forbidden":[{"engine":"v6","region":"EU"}]`)))
+      == "busy"
+    expect fatal_error(send("c", free_start(`,"forbiden":[]`))) == "invalid"
+  })
+}

@@ -1,4 +1,5 @@
 // Runs the built server on real sockets, with the largest plans and many callers at once.
+import exec
 import json
 import net
 import tasks
@@ -10,6 +11,8 @@ fn main() {
     many_callers(port)
     largest_plans(port)
     longest_line(port)
+    fails_to_start([], exit_code: 2)
+    fails_to_start(["--listen", "127.0.0.1:{port}"], exit_code: 1)  // That port is taken.
   })
 }
 
@@ -41,4 +44,14 @@ fn longest_line(port: net.Port) {
   connection.send(start_line("junk", [1, 1], List.filled(349_000, Named())))
   reply = json.parse(connection.read_line(1000))
   check(reply.at("code").text() == "invalid", "empty pairings should be rejected")
+}
+
+fn fails_to_start(arguments: [Text], exit_code: Int) {
+  program = Env.get("PROGRAM") else panic("PROGRAM isn't set")
+  run = exec.run(exec.any_program(program, arguments), timeout: 30s)
+  check(run.status is :exited(code) and code == exit_code, "the exit code should be {exit_code}")
+  check(
+    run.unchecked_output.is_empty() and not run.error.is_empty(),
+    "only standard error should say why",
+  )
 }
