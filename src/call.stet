@@ -4,8 +4,9 @@ import ./garage { Garage }
 import ./ledger {
   Ledger, adds_a_pair, adds_withdrawal, is_first_choice, is_ruled_out, is_worth_asking,
 }
-import ./picker { Attempts, Picker, Reason, can_supply, default_attempts, explains }
+import ./picker { Picker }
 import ./plan { Car, Invalid, Option, Pair, Plan, Shortage, contains, needs }
+import ./reasons { Attempts, Reason, can_supply, default_attempts, explains }
 import ./tested { Test, fits }
 
 // Every refused car has to be remembered, so this bounds a call's memory.

@@ -1,7 +1,7 @@
 import random
 import ./garage { Garage, Listing }
-import ./picker { Reason }
 import ./plan { Name, Named, Plan }
+import ./reasons { Reason }
 
 // Makes a plan with this many options in each category. Each is named by its number in the plan,
 // which is also how `forbidden` gives them.

@@ -6,7 +6,7 @@ import tasks
 import server/listener
 import server/scenarios { checkpoint, close, send_sigterm, wait, write_bytes }
 import ./helpers { Model, World, random_vehicles, random_world }
-import ./picker { Reason }
+import ./reasons { Reason }
 
 fn with_server(scenario: fn()) {
   scenarios.run(main, settings: ["--listen", "127.0.0.1:8090"], scenario)

@@ -2,8 +2,8 @@
 import json { Json }
 import ./call { Ending }
 import ./garage { Listing }
-import ./picker { Attempts, Reason, default_attempts }
 import ./plan { Catalog, Invalid, Name, Named }
+import ./reasons { Attempts, Reason, default_attempts }
 import ./tested { Entry, NamedTest }
 
 pub const max_line_size = 1 << 20
