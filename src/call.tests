@@ -1,8 +1,8 @@
 import random
+import ./budget { DeadEnds }
 import ./helpers {
   Model, garage_of, has_both, pigeonhole_plan, plan_of, random_trap, random_vehicles, random_world,
 }
-import ./picker { DeadEnds }
 
 // Runs the call until it has a proposal, or returns none if it finishes first.
 fn Call.next_car(edit self) -> List<Int>? {

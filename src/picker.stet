@@ -1,27 +1,18 @@
 // Chooses which car to ask for next. It aims at one open pair, and fills in the rest of the car so
 // as to cover many others.
 import bitset { BitSet }
-import random
+import ./budget { Budget, DeadEnds }
+import ./finder { Finder, Pool, search_promising }
 import ./fleet { Fleet, Holders }
 import ./garage { Garage, every_option }
 import ./ledger { Ledger, adds_refusal, adds_withdrawal, is_in_garage, is_ruled_out }
 import ./plan { Car, Option, Pair, Plan, Shortage, contains, is_permitted, needs, pairs_in, wants }
-import ./prospects { Prospects, Worth, chance_of_supply }
+import ./prospects { Prospects }
 import ./reasons {
   Attempts, Reason, can_supply, default_attempts, explains, has_no_car_left,
   has_no_fixed_vehicle_left, is_possible, refusals_with,
 }
-import ./search { Outcome, Space, is_answer }
-
-// How many dead ends the searches may meet. Each gets `per_search`. A harder one draws on a reserve
-// for the whole round, so that a plan in which every pair is hard still finishes.
-pub data DeadEnds { per_search: Int = 100, reserve: Int = 5_000_000 }
-const max_dead_ends = 50_000  // in one search
-
-// A search for a promising car gives up after this many refused ones. Refusals gather where the
-// promising cars are, so a few searches that start anywhere come before one that skips them all.
-const max_skips = 20
-const max_random_starts = 100
+import ./search { Outcome, Space }
 
 // Each proposal is the best of several cars. A small plan can afford to compare more of them.
 fn candidates_for(plan: Plan) -> Int {
@@ -31,10 +22,9 @@ fn candidates_for(plan: Plan) -> Int {
 const polishing_rounds = 4
 
 pub type Picker {
-  permitted: Space,  // what the plan allows
-  available: Space,  // the same, without what the caller has said that it lacks
-  listed: Fleet,     // the vehicles that the caller listed
-  left: Fleet,       // the same, without those that it has withdrawn
+  listed: Pool,  // the plan and the garage as the caller listed them
+  left: Pool,    // the same, without what it has since said that it lacks, or has withdrawn
+  finder: Finder,
   prospects: Prospects,
   pub readonly attempts: Attempts,
   candidates: Int,
@@ -44,9 +34,7 @@ pub type Picker {
   to_review: List<Pair> = [],  // pairs that were given up, and may since have run out of cars
   known_possible: Set<Pair> = Set(),  // pairs that have been seen in a permitted car
   known_in_garage: Set<Pair> = Set(),  // the same, for a car that a listed vehicle can be
-  dead_ends: DeadEnds,
-  second_reserve: Int?,             // the reserve for the second round, until that begins
-  rng: random.Rng = random.new(1),  // The seed is fixed, so that the same call gets the same cars.
+  is_second_round: Bool = false,
 }
   claim every _, reason in @gaps { reason != :untried }
 
@@ -61,14 +49,14 @@ pub spec fn Picker.tracks_all_of(self, earlier: Picker) -> Bool {
 
 // The picker searches among the right cars, and all that it has concluded is true.
 pub spec fn Picker.matches(self, ledger: Ledger) -> Bool {
-  (every car: Car { @permitted.allows(car) == is_permitted(ledger.plan, car) })
+  (every car: Car { @listed.space.allows(car) == is_permitted(ledger.plan, car) })
     and (every car: Car {
-      if is_permitted(ledger.plan, car) and not @available.allows(car) {
+      if is_permitted(ledger.plan, car) and not @left.space.allows(car) {
         any shortage in ledger.shortages { needs(car, shortage) }
       }
     })
-    and @listed.mirrors(ledger.garage, Set(), @permitted)
-    and @left.mirrors(ledger.garage, ledger.withdrawn, @available)
+    and @listed.fleet.mirrors(ledger.garage, Set(), @listed.space)
+    and @left.fleet.mirrors(ledger.garage, ledger.withdrawn, @left.space)
     and (every pair in @known_possible { is_possible(ledger.plan, pair) })
     and (every pair in @known_in_garage { can_supply(ledger.garage, ledger.plan, pair) })
     and (every pair in @to_review { can_supply(ledger.garage, ledger.plan, pair) })
@@ -95,16 +83,13 @@ pub fn Picker.new(
   claim result.attempts == attempts
 
   space = Space(plan)
-  fleet = Fleet(garage, space)
+  pool = Pool { space, fleet: Fleet(garage, space) }
   Picker {
     prospects: Prospects(space.partners, plan.categories.size),
-    permitted: space,
-    available: space,
-    listed: fleet,
-    left: fleet,
+    listed: pool,
+    left: pool,
+    finder: Finder { budget: Budget(dead_ends) },
     attempts,
-    dead_ends,
-    second_reserve: dead_ends.reserve,
     candidates: candidates_for(plan),
   }
 }
@@ -124,8 +109,9 @@ pub fn Picker.pick(edit self, ledger: Ledger) -> Pick {
   }
 
   target = @prospects.best_target() else {
-    if @second_reserve.take() is some(reserve) {
-      @begin_second_round(reserve, ledger)
+    if not @is_second_round {
+      @is_second_round = true
+      @begin_second_round(ledger)
       return :set_aside
     }
 
@@ -134,11 +120,12 @@ pub fn Picker.pick(edit self, ledger: Ledger) -> Pick {
   }
 
   @target = target
-  holders = @left.holders(@available, target, ledger.refused)
-  spec before = @left
-  outcome = @find_car(target, holders, ledger.refused)
+  holders = @left.fleet.holders(@left.space, target, ledger.refused)
+  spec before = @left.fleet
+  outcome =
+    @finder.find_in_vehicles(edit @left, target, holders, ledger.refused, :promising(@prospects))
   if outcome is :undecided {
-    proof leaves_no_fixed_vehicle(before, @available, ledger, target)
+    proof leaves_no_fixed_vehicle(before, @left.space, ledger, target)
   }
 
   match take outcome {
@@ -162,7 +149,7 @@ proof fn leaves_no_fixed_vehicle(fleet: Fleet, space: Space, ledger: Ledger, pai
 
 // An option that's in no test by now may be in no car at all. Its open pairs will have drawn other
 // pairs' searches to it, and used up the reserve. So those pairs get another try, away from it.
-fn Picker.begin_second_round(edit self, reserve: Int, ledger: Ledger) {
+fn Picker.begin_second_round(edit self, ledger: Ledger) {
   proved require @matches(ledger)
   claim @matches(ledger) and @tracks_all_of(old self)
 
@@ -177,9 +164,9 @@ fn Picker.begin_second_round(edit self, reserve: Int, ledger: Ledger) {
 
   if unused.is_empty() or pairs.is_empty() { return }
 
-  @available.avoid(unused)
-  @permitted.avoid(unused)
-  @dead_ends.reserve = reserve
+  @left.space.avoid(unused)
+  @listed.space.avoid(unused)
+  @finder.budget.begin_round()
   for pair in pairs { @prospects.reopen(pair) }
 }
 
@@ -190,8 +177,10 @@ fn Picker.review(edit self, pair: Pair, ledger: Ledger) {
 
   if not ledger.missing.has(pair) { return }
 
-  holders = @left.holders(@available, pair, ledger.refused)
-  if @find_car(pair, holders, ledger.refused) is :no_car { @set_aside(pair, :unavailable) }
+  holders = @left.fleet.holders(@left.space, pair, ledger.refused)
+  outcome =
+    @finder.find_in_vehicles(edit @left, pair, holders, ledger.refused, :promising(@prospects))
+  if outcome is :no_car { @set_aside(pair, :unavailable) }
 }
 
 pub fn Picker.note_accepted(edit self, car: Car) {
@@ -226,7 +215,7 @@ pub fn Picker.note_refused(
 
   prove every pair, reason in @gaps { explains(reason, pair, after, @attempts) }
   prove @matches(after)
-  if shortage is some(lacked) { return @available.rule_out(lacked) }
+  if shortage is some(lacked) { return @left.space.rule_out(lacked) }
 
   @prospects.note_refused(car)
   target = @target else panic("a refusal follows a pick")
@@ -248,85 +237,11 @@ pub fn Picker.note_withdrawn(
   proved require @matches(before) and adds_withdrawal(before, after, vehicle)
   claim @matches(after) and @tracks_all_of(old self)
 
-  @left.withdraw(vehicle)
+  @left.fleet.withdraw(vehicle)
 }
 
 // Says why a pair that's still missing wasn't covered.
 pub fn Picker.reason(self, pair: Pair) -> Reason { @gaps.get(pair) else :untried }
-
-// Takes one search's budget from the reserve. The caller puts back what it doesn't use.
-fn Picker.draw_budget(edit self) -> Int {
-  budget = min(@dead_ends.per_search + @dead_ends.reserve, max_dead_ends)
-  @dead_ends.reserve -= budget - @dead_ends.per_search
-  budget
-}
-
-// Looks for a car that's left, in a vehicle that's left.
-fn Picker.find_car(edit self, target: Pair, holders: Holders, refused: Set<Car>) -> Outcome {
-  proved require @left.has_holders(holders, @available, target, refused)
-  claim (old @left).has_answer(result, @available, target, refused)
-  claim @left.is_pruned_from(old @left, @available)
-
-  if holders.cars.first() is some(car) { return :found(car) }
-
-  overall = @find_among(target, refused, holders.options)
-  if @left.is_settled_by(overall, holders) { return overall }
-
-  var budget = @draw_budget()
-  outcome =
-    @left.search_each(holders, @available, target, refused, edit budget, (_, _) => @rng.float())
-  @dead_ends.reserve += budget
-  outcome
-}
-
-fn Picker.find_among(edit self, target: Pair, refused: Set<Car>, among: BitSet) -> Outcome {
-  claim is_answer(result, @available, target, refused, among)
-
-  var budget = @draw_budget()
-  var outcome = @search(target, refused, among, edit budget)
-  if outcome is :undecided and budget > 0 {
-    outcome = @search_anywhere(target, refused, among, edit budget)
-  }
-
-  @dead_ends.reserve += budget
-  outcome
-}
-
-// Looks for any car that's left, promising or not. Only its last search draws on `budget`.
-fn Picker.search_anywhere(
-  edit self,
-  target: Pair,
-  refused: Set<Car>,
-  among: BitSet,
-  edit budget: Int,
-) -> Outcome {
-  claim is_answer(result, @available, target, refused, among)
-
-  // More starts than this would cost more than skipping every refused car.
-  for _ in 0..min(refused.size / max_skips, max_random_starts) {
-    var share = @dead_ends.per_search
-    outcome =
-      @available.find_car(target, refused, edit share, (_, _) => @rng.float(), max_skips, among)
-    if outcome is not :undecided { return outcome }
-  }
-
-  @available.find_car(target, refused, edit budget, (_, _) => @rng.float(), among: among)
-}
-
-fn Picker.search(
-  edit self,
-  target: Pair,
-  refused: Set<Car>,
-  among: BitSet,
-  edit budget: Int,
-) -> Outcome {
-  claim is_answer(result, @available, target, refused, among)
-
-  @available.find_car(target, refused, edit budget, (chosen, option) => {
-    Worth { gain, risk } = @prospects.worth_of_option(option, chosen)
-    (F64(gain) + 1.0 + @rng.float()) * chance_of_supply(risk)
-  }, max_skips, among)
-}
 
 // `first` is a car that has the target. This looks for a better one, but doesn't search hard. It
 // weighs every fixed vehicle that has the target, and a sample of the flexible ones.
@@ -340,22 +255,30 @@ fn Picker.best_car(
   proved require contains(first, target) and every car in holders.cars { contains(car, target) }
   claim contains(result, target)
 
-  home = @left.vehicle_for(first) else panic("the first car is in a vehicle")
+  home = @left.fleet.vehicle_for(first) else panic("the first car is in a vehicle")
   var setups: List<(Size, Car)> = [(home, first)], flexible = copy holders.flexible
-  @rng.shuffle(edit flexible)
+  @finder.rng.shuffle(edit flexible)
   if not flexible.is_empty() {
     for at in 1..@candidates {
       vehicle = flexible[at % flexible.size]
-      var budget = @dead_ends.per_search
-      if @search(target, refused, @left.vehicles[vehicle], edit budget) is :found(car) {
-        setups.push((vehicle, car))
-      }
+      var budget = @finder.budget.per_search()
+      among = @left.fleet.vehicles[vehicle]
+      outcome = search_promising(
+        @left.space,
+        target,
+        refused,
+        among,
+        @prospects,
+        edit budget,
+        edit @finder.rng,
+      )
+      if outcome is :found(car) { setups.push((vehicle, car)) }
     }
   }
 
   var cars = List<Car>()
   for (vehicle, car) in setups {
-    cars.push(@polish(car, target, refused, @left.vehicles[vehicle]))
+    cars.push(@polish(car, target, refused, @left.fleet.vehicles[vehicle]))
   }
 
   cars.extend(holders.cars)
@@ -374,9 +297,9 @@ fn Picker.polish(edit self, take car: Car, target: Pair, refused: Set<Car>, amon
 
       previous = car.remove(category)
       rest = worth.minus(@prospects.worth_of_option(previous, car))
-      (best, best_worth) = @available.options_that_fit(category, car, among)
+      (best, best_worth) = @left.space.options_that_fit(category, car, among)
           .map(option => (option, rest.plus(@prospects.worth_of_option(option, car))))
-          .max_by(((_, each)) => (each.expected_gain(), @rng.float()))
+          .max_by(((_, each)) => (each.expected_gain(), @finder.rng.float()))
         else panic("the previous option fits")
       car.insert(category, best)
       if refused.has(car) { car[category] = previous } else { worth = best_worth }
@@ -407,10 +330,7 @@ fn Picker.explain_without_garage(edit self, target: Pair, ledger: Ledger) -> Rea
 
   if ledger.refused.is_empty() { return :impossible }
 
-  var budget = @draw_budget()
-  outcome = @permitted.find_car(target, Set(), edit budget, (_, _) => 0.0)
-  @dead_ends.reserve += budget
-  match outcome {
+  match @finder.find_in_options(@listed.space, target, Set(), every_option(), :as_listed) {
     :no_car => :impossible
     :found(_) => :unavailable
     :undecided => :undecided
@@ -426,7 +346,8 @@ fn Picker.explain_with_garage(edit self, target: Pair, ledger: Ledger) -> Reason
 
   if @known_in_garage.has(target) { return :unavailable }
   if not ledger.refused.is_empty() or not ledger.withdrawn.is_empty() {
-    match @find_listed(target) {
+    holders = @listed.fleet.holders(@listed.space, target, Set())
+    match @finder.find_in_vehicles(edit @listed, target, holders, Set(), :shuffled) {
       :found(car) => {
         @known_in_garage.extend(pairs_in(car))
         return :unavailable
@@ -437,7 +358,7 @@ fn Picker.explain_with_garage(edit self, target: Pair, ledger: Ledger) -> Reason
   }
 
   if @known_possible.has(target) { return :not_in_garage }
-  match @find_permitted(target, every_option()) {
+  match @finder.find_in_options(@listed.space, target, Set(), every_option(), :shuffled) {
     :found(car) => {
       @known_possible.extend(pairs_in(car))
       :not_in_garage
@@ -445,33 +366,6 @@ fn Picker.explain_with_garage(edit self, target: Pair, ledger: Ledger) -> Reason
     :no_car => :impossible
     :undecided => :undecided
   }
-}
-
-// Looks for a permitted car in the garage as it was listed, whatever the caller has answered since.
-fn Picker.find_listed(edit self, target: Pair) -> Outcome {
-  claim (old @listed).has_answer(result, @permitted, target, Set())
-  claim @listed.is_pruned_from(old @listed, @permitted)
-
-  holders = @listed.holders(@permitted, target, Set())
-  if holders.cars.first() is some(car) { return :found(car) }
-
-  overall = @find_permitted(target, holders.options)
-  if @listed.is_settled_by(overall, holders) { return overall }
-
-  var budget = @draw_budget()
-  outcome =
-    @listed.search_each(holders, @permitted, target, Set(), edit budget, (_, _) => @rng.float())
-  @dead_ends.reserve += budget
-  outcome
-}
-
-fn Picker.find_permitted(edit self, target: Pair, among: BitSet) -> Outcome {
-  claim is_answer(result, @permitted, target, Set(), among)
-
-  var budget = @draw_budget()
-  outcome = @permitted.find_car(target, Set(), edit budget, (_, _) => @rng.float(), among: among)
-  @dead_ends.reserve += budget
-  outcome
 }
 
 fn Picker.set_aside(edit self, pair: Pair, reason: Reason) {
