@@ -2,17 +2,18 @@
 // as to cover many others.
 import bitset { BitSet }
 import ./budget { Budget, DeadEnds }
+import ./explainer { Explainer }
 import ./finder { Finder, Pool, search_promising }
 import ./fleet { Fleet, Holders }
-import ./garage { Garage, every_option }
+import ./garage { Garage }
 import ./ledger { Ledger, adds_refusal, adds_withdrawal, is_in_garage, is_ruled_out }
-import ./plan { Car, Option, Pair, Plan, Shortage, contains, is_permitted, needs, pairs_in, wants }
+import ./plan { Car, Option, Pair, Plan, Shortage, contains, is_permitted, needs, wants }
 import ./prospects { Prospects }
 import ./reasons {
-  Attempts, Reason, can_supply, default_attempts, explains, has_no_car_left,
-  has_no_fixed_vehicle_left, is_possible, refusals_with,
+  Attempts, Reason, can_supply, default_attempts, explains, has_no_fixed_vehicle_left,
+  refusals_with,
 }
-import ./search { Outcome, Space }
+import ./search { Space }
 
 // Each proposal is the best of several cars. A small plan can afford to compare more of them.
 fn candidates_for(plan: Plan) -> Int {
@@ -22,8 +23,8 @@ fn candidates_for(plan: Plan) -> Int {
 const polishing_rounds = 4
 
 pub type Picker {
-  listed: Pool,  // the plan and the garage as the caller listed them
-  left: Pool,    // the same, without what it has since said that it lacks, or has withdrawn
+  left: Pool,  // without what the caller has said that it lacks, or has withdrawn
+  explainer: Explainer,
   finder: Finder,
   prospects: Prospects,
   pub readonly attempts: Attempts,
@@ -32,8 +33,6 @@ pub type Picker {
   failed_attempts: Map<Pair, Int> = Map(),
   gaps: Map<Pair, Reason> = Map(),
   to_review: List<Pair> = [],  // pairs that were given up, and may since have run out of cars
-  known_possible: Set<Pair> = Set(),  // pairs that have been seen in a permitted car
-  known_in_garage: Set<Pair> = Set(),  // the same, for a car that a listed vehicle can be
   is_second_round: Bool = false,
 }
   claim every _, reason in @gaps { reason != :untried }
@@ -49,16 +48,13 @@ pub spec fn Picker.tracks_all_of(self, earlier: Picker) -> Bool {
 
 // The picker searches among the right cars, and all that it has concluded is true.
 pub spec fn Picker.matches(self, ledger: Ledger) -> Bool {
-  (every car: Car { @listed.space.allows(car) == is_permitted(ledger.plan, car) })
+  @explainer.matches(ledger.plan, ledger.garage)
     and (every car: Car {
       if is_permitted(ledger.plan, car) and not @left.space.allows(car) {
         any shortage in ledger.shortages { needs(car, shortage) }
       }
     })
-    and @listed.fleet.mirrors(ledger.garage, Set(), @listed.space)
     and @left.fleet.mirrors(ledger.garage, ledger.withdrawn, @left.space)
-    and (every pair in @known_possible { is_possible(ledger.plan, pair) })
-    and (every pair in @known_in_garage { can_supply(ledger.garage, ledger.plan, pair) })
     and (every pair in @to_review { can_supply(ledger.garage, ledger.plan, pair) })
     and (every pair, count in @failed_attempts { count <= refusals_with(ledger.refused, pair) })
     and every pair, reason in @gaps { explains(reason, pair, ledger, @attempts) }
@@ -86,7 +82,7 @@ pub fn Picker.new(
   pool = Pool { space, fleet: Fleet(garage, space) }
   Picker {
     prospects: Prospects(space.partners, plan.categories.size),
-    listed: pool,
+    explainer: Explainer(pool),
     left: pool,
     finder: Finder { budget: Budget(dead_ends) },
     attempts,
@@ -130,7 +126,7 @@ pub fn Picker.pick(edit self, ledger: Ledger) -> Pick {
 
   match take outcome {
     :found(car) => return :car(@best_car(car, target, holders, ledger.refused))
-    :no_car => @set_aside(target, @explain_no_car(target, ledger))
+    :no_car => @set_aside(target, @explainer.explain(target, ledger, edit @finder))
     :undecided => @set_aside(target, :undecided)
   }
 
@@ -165,7 +161,7 @@ fn Picker.begin_second_round(edit self, ledger: Ledger) {
   if unused.is_empty() or pairs.is_empty() { return }
 
   @left.space.avoid(unused)
-  @listed.space.avoid(unused)
+  @explainer.avoid(unused)
   @finder.budget.begin_round()
   for pair in pairs { @prospects.reopen(pair) }
 }
@@ -307,65 +303,6 @@ fn Picker.polish(edit self, take car: Car, target: Pair, refused: Set<Car>, amon
   }
 
   car
-}
-
-fn Picker.explain_no_car(edit self, target: Pair, ledger: Ledger) -> Reason {
-  proved require @matches(ledger) and has_no_car_left(ledger, target)
-  claim @matches(ledger)
-  claim result != :untried and explains(result, target, ledger, @attempts)
-
-  if ledger.garage.is_listed {
-    @explain_with_garage(target, ledger)
-  } else {
-    @explain_without_garage(target, ledger)
-  }
-}
-
-// Tells whether the plan alone rules the pair out, or it takes the refusals too.
-fn Picker.explain_without_garage(edit self, target: Pair, ledger: Ledger) -> Reason {
-  proved require @matches(ledger)
-    and has_no_car_left(ledger, target)
-    and not ledger.garage.is_listed
-  claim result != :untried and explains(result, target, ledger, @attempts)
-
-  if ledger.refused.is_empty() { return :impossible }
-
-  match @finder.find_in_options(@listed.space, target, Set(), every_option(), :as_listed) {
-    :no_car => :impossible
-    :found(_) => :unavailable
-    :undecided => :undecided
-  }
-}
-
-// Tells whether it's the plan, the garage or the caller's answers that leave no car with the pair.
-// Most pairs may be gaps, so each car that's found is made to speak for all of its pairs.
-fn Picker.explain_with_garage(edit self, target: Pair, ledger: Ledger) -> Reason {
-  proved require @matches(ledger) and has_no_car_left(ledger, target)
-  claim @matches(ledger)
-  claim result != :untried and explains(result, target, ledger, @attempts)
-
-  if @known_in_garage.has(target) { return :unavailable }
-  if not ledger.refused.is_empty() or not ledger.withdrawn.is_empty() {
-    holders = @listed.fleet.holders(@listed.space, target, Set())
-    match @finder.find_in_vehicles(edit @listed, target, holders, Set(), :shuffled) {
-      :found(car) => {
-        @known_in_garage.extend(pairs_in(car))
-        return :unavailable
-      }
-      :undecided => return :undecided
-      :no_car => {}
-    }
-  }
-
-  if @known_possible.has(target) { return :not_in_garage }
-  match @finder.find_in_options(@listed.space, target, Set(), every_option(), :shuffled) {
-    :found(car) => {
-      @known_possible.extend(pairs_in(car))
-      :not_in_garage
-    }
-    :no_car => :impossible
-    :undecided => :undecided
-  }
 }
 
 fn Picker.set_aside(edit self, pair: Pair, reason: Reason) {
