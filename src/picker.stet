@@ -3,9 +3,10 @@
 import bitset { BitSet }
 import ./budget { Budget, DeadEnds }
 import ./explainer { Explainer }
-import ./finder { Finder, Pool, search_promising }
-import ./fleet { Fleet, Holders }
+import ./finder { Finder, Pool }
+import ./fleet { Fleet }
 import ./garage { Garage }
+import ./improver { Improver }
 import ./ledger { Ledger, adds_refusal, adds_withdrawal, is_in_garage, is_ruled_out }
 import ./plan { Car, Option, Pair, Plan, Shortage, contains, is_permitted, needs, wants }
 import ./prospects { Prospects }
@@ -15,20 +16,12 @@ import ./reasons {
 }
 import ./search { Space }
 
-// Each proposal is the best of several cars. A small plan can afford to compare more of them.
-fn candidates_for(plan: Plan) -> Int {
-  (100_000 / (plan.options.size * plan.categories.size)).clamp(10, 50)
-}
-
-const polishing_rounds = 4
-
 pub type Picker {
   left: Pool,  // without what the caller has said that it lacks, or has withdrawn
   explainer: Explainer,
   finder: Finder,
   prospects: Prospects,
   pub readonly attempts: Attempts,
-  candidates: Int,
   target: Pair? = none,  // what the latest car was aimed at
   failed_attempts: Map<Pair, Int> = Map(),
   gaps: Map<Pair, Reason> = Map(),
@@ -86,7 +79,6 @@ pub fn Picker.new(
     left: pool,
     finder: Finder { budget: Budget(dead_ends) },
     attempts,
-    candidates: candidates_for(plan),
   }
 }
 
@@ -125,7 +117,10 @@ pub fn Picker.pick(edit self, ledger: Ledger) -> Pick {
   }
 
   match take outcome {
-    :found(car) => return :car(@best_car(car, target, holders, ledger.refused))
+    :found(car) => {
+      improver = Improver { target, pool: @left, prospects: @prospects, ledger }
+      return :car(improver.best_car(car, holders, edit @finder))
+    }
     :no_car => @set_aside(target, @explainer.explain(target, ledger, edit @finder))
     :undecided => @set_aside(target, :undecided)
   }
@@ -238,72 +233,6 @@ pub fn Picker.note_withdrawn(
 
 // Says why a pair that's still missing wasn't covered.
 pub fn Picker.reason(self, pair: Pair) -> Reason { @gaps.get(pair) else :untried }
-
-// `first` is a car that has the target. This looks for a better one, but doesn't search hard. It
-// weighs every fixed vehicle that has the target, and a sample of the flexible ones.
-fn Picker.best_car(
-  edit self,
-  take first: Car,
-  target: Pair,
-  holders: Holders,
-  refused: Set<Car>,
-) -> Car {
-  proved require contains(first, target) and every car in holders.cars { contains(car, target) }
-  claim contains(result, target)
-
-  home = @left.fleet.vehicle_for(first) else panic("the first car is in a vehicle")
-  var setups: List<(Size, Car)> = [(home, first)], flexible = copy holders.flexible
-  @finder.rng.shuffle(edit flexible)
-  if not flexible.is_empty() {
-    for at in 1..@candidates {
-      vehicle = flexible[at % flexible.size]
-      var budget = @finder.budget.per_search()
-      among = @left.fleet.vehicles[vehicle]
-      outcome = search_promising(
-        @left.space,
-        target,
-        refused,
-        among,
-        @prospects,
-        edit budget,
-        edit @finder.rng,
-      )
-      if outcome is :found(car) { setups.push((vehicle, car)) }
-    }
-  }
-
-  var cars = List<Car>()
-  for (vehicle, car) in setups {
-    cars.push(@polish(car, target, refused, @left.fleet.vehicles[vehicle]))
-  }
-
-  cars.extend(holders.cars)
-  cars.max_by(car => @prospects.worth_of_car(car).expected_gain())
-    else panic("there is a first car")
-}
-
-// Swaps each option outside the target for the best one that fits with the rest of the car.
-fn Picker.polish(edit self, take car: Car, target: Pair, refused: Set<Car>, among: BitSet) -> Car {
-  claim if contains(old car, target) { contains(result, target) }
-
-  var worth = @prospects.worth_of_car(car)
-  for _ in 0..polishing_rounds {
-    for category in 0..car.size {
-      if car[category] == target.low or car[category] == target.high { continue }
-
-      previous = car.remove(category)
-      rest = worth.minus(@prospects.worth_of_option(previous, car))
-      (best, best_worth) = @left.space.options_that_fit(category, car, among)
-          .map(option => (option, rest.plus(@prospects.worth_of_option(option, car))))
-          .max_by(((_, each)) => (each.expected_gain(), @finder.rng.float()))
-        else panic("the previous option fits")
-      car.insert(category, best)
-      if refused.has(car) { car[category] = previous } else { worth = best_worth }
-    }
-  }
-
-  car
-}
 
 fn Picker.set_aside(edit self, pair: Pair, reason: Reason) {
   proved require reason != :untried
