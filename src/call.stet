@@ -135,7 +135,7 @@ pub fn Call.advance(edit self) {
       if not @ledger.may_propose(car) { panic("the picker chose a car that can't be proposed") }
       @proposal = car
     }
-    :set_aside => {}
+    :working => {}
     :finished => @ending = :finished
   }
 }

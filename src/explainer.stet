@@ -6,12 +6,10 @@ import ./ledger { Ledger }
 import ./plan { Car, Pair, Plan, is_permitted, pairs_in }
 import ./reasons { Attempts, Reason, can_supply, explains, has_no_car_left, is_possible }
 
-// With a garage, most pairs may be gaps, so each car that's found is made to speak for all its
-// pairs.
+// Most pairs may be gaps, so each car that's found is made to speak for all of its pairs.
 pub type Explainer {
-  // the plan and the garage as they were listed, whatever the caller has answered since
-  listed: Pool,
-  known_possible: Set<Pair> = Set(),   // pairs that have been seen in a permitted car
+  listed: Pool,  // the plan and the garage, whatever the caller has answered since
+  known_possible: Set<Pair> = Set(),  // pairs that have been seen in a permitted car
   known_in_garage: Set<Pair> = Set(),  // the same, for a car that a listed vehicle can be
 }
 

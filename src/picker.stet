@@ -1,5 +1,6 @@
-// Chooses which car to ask for next. It aims at one open pair, and fills in the rest of the car so
-// as to cover many others.
+// Chooses which car to ask for next. It aims at one open pair, has the finder look for a car with
+// it, and has the improver fill that with other open pairs. If there's no car, it sets the pair
+// aside, and has the explainer say why.
 import bitset { BitSet }
 import ./budget { Budget, DeadEnds }
 import ./explainer { Explainer }
@@ -16,8 +17,15 @@ import ./reasons {
 }
 import ./search { Space }
 
+// A call goes through these in order, and only moves on when no pair is open.
+type Stage =
+  | first_round   // It aims at every pair that's missing.
+  | second_round  // It aims again at some that were left undecided.
+  | review        // It asks for nothing more, and checks if the given-up pairs still have cars.
+
 pub type Picker {
-  left: Pool,  // without what the caller has said that it lacks, or has withdrawn
+  stage: Stage = :first_round,
+  left: Pool,  // the plan and the garage, without what the caller lacks or has withdrawn
   explainer: Explainer,
   finder: Finder,
   prospects: Prospects,
@@ -26,7 +34,6 @@ pub type Picker {
   failed_attempts: Map<Pair, Int> = Map(),
   gaps: Map<Pair, Reason> = Map(),
   to_review: List<Pair> = [],  // pairs that were given up, and may since have run out of cars
-  is_second_round: Bool = false,
 }
   claim every _, reason in @gaps { reason != :untried }
 
@@ -82,9 +89,9 @@ pub fn Picker.new(
   }
 }
 
-pub type Pick = car(Car) | set_aside | finished
+pub type Pick = car(Car) | working | finished
 
-// Does one pair's worth of work.
+// Does at most one pair's worth of work, so that other calls can run in between.
 pub fn Picker.pick(edit self, ledger: Ledger) -> Pick {
   proved require @matches(ledger)
   claim @matches(ledger)
@@ -96,16 +103,25 @@ pub fn Picker.pick(edit self, ledger: Ledger) -> Pick {
     }
   }
 
-  target = @prospects.best_target() else {
-    if not @is_second_round {
-      @is_second_round = true
-      @begin_second_round(ledger)
-      return :set_aside
-    }
+  if @prospects.best_target() is some(target) { return @aim_at(target, ledger) }
 
-    @review(@to_review.pop() else return :finished, ledger)
-    return :set_aside
+  match @stage {
+    :first_round => {
+      @stage = :second_round
+      @reopen_undecided(ledger)
+    }
+    :second_round => @stage = :review
+    :review => @review(@to_review.pop() else return :finished, ledger)
   }
+
+  :working
+}
+
+// Returns a car that has the target, or else sets the target aside.
+fn Picker.aim_at(edit self, target: Pair, ledger: Ledger) -> Pick {
+  proved require @matches(ledger)
+  claim @matches(ledger) and @tracks_all_of(old self)
+  claim if result is :car(car) { @aimed(car) } else { result is :working }
 
   @target = target
   holders = @left.fleet.holders(@left.space, target, ledger.refused)
@@ -125,7 +141,7 @@ pub fn Picker.pick(edit self, ledger: Ledger) -> Pick {
     :undecided => @set_aside(target, :undecided)
   }
 
-  :set_aside
+  :working
 }
 
 proof fn leaves_no_fixed_vehicle(fleet: Fleet, space: Space, ledger: Ledger, pair: Pair) {
@@ -140,7 +156,7 @@ proof fn leaves_no_fixed_vehicle(fleet: Fleet, space: Space, ledger: Ledger, pai
 
 // An option that's in no test by now may be in no car at all. Its open pairs will have drawn other
 // pairs' searches to it, and used up the reserve. So those pairs get another try, away from it.
-fn Picker.begin_second_round(edit self, ledger: Ledger) {
+fn Picker.reopen_undecided(edit self, ledger: Ledger) {
   proved require @matches(ledger)
   claim @matches(ledger) and @tracks_all_of(old self)
 

@@ -3,7 +3,7 @@ import ./helpers { World, pigeonhole_plan }
 test "once the reserve is spent, hard pairs are set aside as undecided" {
   ledger = Ledger(pigeonhole_plan(9, 8))
   var picker = Picker(ledger.plan, dead_ends: DeadEnds { reserve: 150 })
-  while picker.pick(ledger) is :set_aside {}
+  while picker.pick(ledger) is :working {}
 
   expect picker.finder.budget.reserve == 0
   expect ledger.missing.all(pair => picker.reason(pair) == :undecided)
