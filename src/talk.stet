@@ -32,15 +32,16 @@ pub fn handle_call(edit connection: Connection) {
   claim never uses Call.refuse except [apply_answer]
   claim never uses Call.withdraw except [apply_answer]
   claim never uses Call.stop except [apply_answer]
-  claim before apply_answer(_, answer) { last receive returned heard and identical(heard, answer) }
+  claim before apply_answer(_, answer) {
+    last receive_answer returned heard and identical(heard, answer)
+  }
 
   run_call(edit connection) catch Invalid(e) { send_error(edit connection, :invalid, e.message) }
 }
 
 fn run_call(edit connection: Connection) {
-  :start(start) = receive(edit connection, has_garage: false)
-    else fail Invalid { message: "the first message must be a start" }
-  serve(edit connection, start, wire.decode_entries(start.tested))
+  wire.Opening { start, entries } = wire.decode_opening(read_line(edit connection))
+  serve(edit connection, start, entries)
 }
 
 fn serve(edit connection: Connection, start: wire.Start, entries: [Entry]) {
@@ -116,7 +117,7 @@ fn pick_cars(edit connection: Connection, edit call: Call) {
 fn take_answer(edit connection: Connection, edit call: Call) {
   has_garage = call.ledger.garage.is_listed
   loop {
-    apply_answer(edit call, receive(edit connection, has_garage)) catch Invalid(e) {
+    apply_answer(edit call, receive_answer(edit connection, has_garage)) catch Invalid(e) {
       send_error(edit connection, :invalid, e.message)
       continue
     }
@@ -231,9 +232,13 @@ fn send_error(edit connection: Connection, code: wire.Code, message: Str) {
   connection.send(wire.error_line(code, message))
 }
 
-fn receive(edit connection: Connection, has_garage: Bool) -> wire.FromCaller {
+fn receive_answer(edit connection: Connection, has_garage: Bool) -> wire.FromCaller {
+  wire.decode_answer(read_line(edit connection), has_garage)
+}
+
+fn read_line(edit connection: Connection) -> List<u8> {
   connection.mark_idle()  // A shutdown doesn't wait for a caller who has yet to speak.
-  wire.decode(connection.read_line(wire.max_line_size), has_garage)
+  connection.read_line(wire.max_line_size)
 }
 
 pub fn send_goodbye(socket: net.Conn, reason: listener.EndReason) {
