@@ -5,7 +5,8 @@ import ./budget { Budget }
 import ./fleet { Fleet, Holders }
 import ./plan { Car, Pair }
 import ./prospects { Prospects, Worth, chance_of_supply }
-import ./search { Outcome, Space, is_answer }
+import ./search { Outcome, find_car, is_answer }
+import ./space { Space }
 
 // A search for a promising car gives up after this many refused ones. Refusals gather where the
 // promising cars are, so a few searches that start anywhere come before one that skips them all.
@@ -66,7 +67,7 @@ pub fn Finder.find_in_options(
   per_search = @budget.per_search()
   @budget.spend(budget => {
     if order is :as_listed {
-      return space.find_car(pair, refused, edit budget, (_, _) => 0.0, among: among)
+      return find_car(space, pair, refused, edit budget, (_, _) => 0.0, among: among)
     }
 
     if order is :promising(prospects) {
@@ -90,7 +91,7 @@ pub fn search_promising(
 ) -> Outcome {
   claim is_answer(result, space, pair, refused, among)
 
-  space.find_car(pair, refused, edit budget, (chosen, option) => {
+  find_car(space, pair, refused, edit budget, (chosen, option) => {
     Worth { gain, risk } = prospects.worth_of_option(option, chosen)
     (F64(gain) + 1.0 + rng.float()) * chance_of_supply(risk)
   }, max_skips, among)
@@ -112,9 +113,9 @@ fn search_shuffled(
   // More starts than this would cost more than skipping every refused car.
   for _ in 0..min(refused.size / max_skips, max_random_starts) {
     var share = per_start
-    outcome = space.find_car(pair, refused, edit share, (_, _) => rng.float(), max_skips, among)
+    outcome = find_car(space, pair, refused, edit share, (_, _) => rng.float(), max_skips, among)
     if outcome is not :undecided { return outcome }
   }
 
-  space.find_car(pair, refused, edit budget, (_, _) => rng.float(), among: among)
+  find_car(space, pair, refused, edit budget, (_, _) => rng.float(), among: among)
 }

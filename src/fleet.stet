@@ -3,7 +3,8 @@
 import bitset { BitSet }
 import ./garage { Garage, is_within }
 import ./plan { Car, Option, Pair }
-import ./search { Outcome, Space, has_only, is_answer, is_solution }
+import ./search { Outcome, find_car, has_no_car, is_answer, is_solution, prune }
+import ./space { Space, has_only }
 
 // Each vehicle's options, without some that none of its cars can have. A withdrawn one has none.
 pub type Fleet { pub readonly vehicles: List<BitSet> }
@@ -47,7 +48,7 @@ pub fn Fleet.new(garage: Garage, space: Space) -> Fleet {
   if garage.is_listed {
     // A vehicle that can only be forbidden cars would be searched again for each of its pairs.
     for edit options in vehicles {
-      if space.has_no_car(options) { options.clear() } else { space.prune(edit options) }
+      if has_no_car(space, options) { options.clear() } else { prune(space, edit options) }
     }
   }
 
@@ -174,7 +175,7 @@ pub fn Fleet.search_each(
     // A hard vehicle has to leave something for the others.
     var share = if at == order.size - 1 { budget } else { budget / 2 }
     budget -= share
-    outcome = space.find_car(pair, refused, edit share, rank, among: @vehicles[vehicle])
+    outcome = find_car(space, pair, refused, edit share, rank, among: @vehicles[vehicle])
     budget += share
     match outcome {
       :found(_) => return outcome
@@ -183,7 +184,7 @@ pub fn Fleet.search_each(
     }
 
     // The caller may have said that it lacks a part of it, which would fail it for many more pairs.
-    space.prune(edit @vehicles[vehicle])
+    prune(space, edit @vehicles[vehicle])
   }
 
   if is_sure { :no_car } else { :undecided }

@@ -15,7 +15,7 @@ import ./reasons {
   Attempts, Reason, can_supply, default_attempts, explains, has_no_fixed_vehicle_left,
   refusals_with,
 }
-import ./search { Space }
+import ./space { Space }
 
 // A call goes through these in order, and only moves on when no pair is open.
 type Stage =

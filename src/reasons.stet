@@ -2,7 +2,7 @@
 import ./garage { Garage }
 import ./ledger { Ledger, can_serve, has_vehicle, is_in_garage, is_ruled_out }
 import ./plan { Car, Pair, Plan, contains, is_permitted }
-import ./search { has_only }
+import ./space { has_only }
 
 // Why a pair wasn't covered.
 pub type Reason =

@@ -2,225 +2,44 @@
 // problem is NP-complete, so each search has a budget of dead ends.
 import bitset { BitSet }
 import ./garage { every_option, is_within }
-import ./plan {
-  Car, Option, Pair, Plan, Shortage, contains, is_permitted, max_options, needs, wants,
-}
-
-// Which options can go in a car together.
-pub type Space {
-  spans: List<Span>,       // for each category, its options' numbers
-  categories: List<Size>,  // for each option, its category
-  // for each option, those in other categories that can go with it
-  pub readonly partners: List<BitSet>,
-  avoided: BitSet = BitSet(),  // options that a search tries last, however they rank
-}
-  claim @partners.size == @categories.size
-    and every category in @categories { category < @spans.size }
-  claim every at, span in @spans {
-    every option: Int { span.has(option) == (@categories.get(option) == at) }
-  }
-
-  claim every a: Int {
-    every b: Int {
-      if joins(@partners, a, b) { joins(@partners, b, a) and @categories[a] != @categories[b] }
-    }
-  }
-
-data Span { from: Size, to: Size }
-
-pub spec fn joins(partners: [BitSet], a: Int, b: Int) -> Bool {
-  partners.get(a) is some(others) and others.has(b)
-}
-
-// The car has an option from each category, and any two of them can go together.
-pub spec fn Space.allows(self, car: [Option]) -> Bool {
-  car.size == @spans.size
-    and (every at, option in car { @categories.get(option) == at })
-    and every i, a in car {
-      every j, b in car { i == j or joins(@partners, a, b) }
-    }
-}
-
-pub fn Space.new(plan: Plan) -> Space {
-  claim every pair: Pair {
-    joins(result.partners, pair.low, pair.high) == wants(plan, pair)
-  }
-
-  claim every car: Car { result.allows(car) == is_permitted(plan, car) }
-
-  spans = plan.categories.map(category => {
-    Span { from: category.options[0], to: category.options[0] + category.options.size }
-  })
-
-  prove every at, span in spans {
-    every option: Int {
-      if span.has(option) { plan.categories[at].options[option - span.from] == option }
-    }
-  }
-
-  Space { spans, categories: plan.options.map(info => info.category), partners: partners_in(plan) }
-}
-
-fn partners_in(plan: Plan) -> List<BitSet> {
-  claim result.size == plan.options.size
-  claim every a: Int {
-    every b: Int {
-      joins(result, a, b) == (is_pair(a, b) and wants(plan, Pair(Option(a), Option(b))))
-    }
-  }
-
-  var partners = List.filled(plan.options.size, BitSet())
-  pairs = plan.wanted_pairs().keys()
-  for at, pair in pairs {
-    invariant every a: Int {
-      every b: Int {
-        joins(partners, a, b) == (is_pair(a, b) and pairs[..at].has(Pair(Option(a), Option(b))))
-      }
-    }
-
-    partners[pair.low].add(pair.high)
-    partners[pair.high].add(pair.low)
-  }
-
-  partners
-}
-
-spec fn is_pair(a: Int, b: Int) -> Bool { 0 <= a < max_options and 0 <= b < max_options and a != b }
-
-pub fn Space.rule_out(edit self, shortage: Shortage) {
-  // It keeps every car that can do without.
-  claim every car: Car {
-    if (old self).allows(car) and not needs(car, shortage) { @allows(car) }
-  }
-
-  claim every car: Car {
-    if @allows(car) { (old self).allows(car) }
-  }
-
-  match shortage {
-    :option(option) => for other in @partners[option].list() { @separate(option, other) }
-    :pair(pair) => @separate(pair.low, pair.high)
-  }
-}
-
-pub fn Space.avoid(edit self, options: BitSet) {
-  claim every car: Car { @allows(car) == (old self).allows(car) }
-
-  @avoided = options
-}
-
-fn Space.separate(edit self, a: Size, b: Size) {
-  claim every x: Int {
-    every y: Int {
-      joins(@partners, x, y)
-        == (joins(old @partners, x, y) and (x, y) != (a, b) and (x, y) != (b, a))
-    }
-  }
-
-  @partners[a].remove(b)
-  @partners[b].remove(a)
-}
-
-// Returns the category's options that are in `among`, and can go with all of `others`.
-pub fn Space.options_that_fit(
-  self,
-  category: Size,
-  others: [Option],
-  among: BitSet,
-) -> List<Option> {
-  Span { from, to } = @spans[category]
-  List
-    .filled_by(to - from, i => Option(from + i))
-    .filter(option => among.has(option) and others.all(other => @partners[option].has(other)))
-}
-
-pub fn Space.has_car(self, car: Car) -> Bool {
-  claim result == @allows(car)
-
-  if car.size != @spans.size { return false }
-  for at, option in car {
-    if @categories.get(option) != at { return false }
-    if not car[..at].all(other => @partners[option].has(other)) { return false }
-  }
-
-  true
-}
-
-// If the options leave no choice in any category, this returns the one car that they might make.
-pub fn Space.only_car(self, options: BitSet) -> Car? {
-  claim every car: Car {
-    if @allows(car) and is_within(car, options) {
-      if result is some(only) { only == car } else { not has_only(car, options) }
-    }
-  }
-
-  claim if result is some(only) {
-    is_within(only, options) and every option: Option {
-      if option < @partners.size and options.has(option) { only.has(option) }
-    }
-  }
-
-  var only = List<Option>()
-  for at, span in @spans {
-    invariant only.size == at and is_within(only, options)
-    invariant every other, category in @categories {
-      if category < at and options.has(other) { only[category] == other }
-    }
-
-    prove every car: Car {
-      if @allows(car) and is_within(car, options) { span.has(car[at]) and options.has(car[at]) }
-    }
-
-    option = try options.first_from(span.from)
-    if options.first_from(option + 1) is some(next) and next < span.to { return none }
-
-    only.push(Option(option))
-  }
-
-  only
-}
-
-pub spec fn has_only(car: [Option], options: BitSet) -> Bool {
-  every option: Int {
-    if options.has(option) {
-      any each in car { each == option }
-    }
-  }
-}
+import ./plan { Car, Option, Pair, contains }
+import ./space { Space, Span, joins }
 
 // Drops each option that can't go with any of those that are left in some other category.
-pub fn Space.prune(self, edit options: BitSet) {
+pub fn prune(space: Space, edit options: BitSet) {
   claim (old options).has_all(options)
   claim every car: Car {
-    if @allows(car) and is_within(car, old options) { is_within(car, options) }
+    if space.allows(car) and is_within(car, old options) { is_within(car, options) }
   }
 
   loop {
     before = options.count()
-    for category in 0..@spans.size { options.retain_all(@supported_by(category, options)) }
+    for category in 0..space.spans.size {
+      options.retain_all(supported_by(space, category, options))
+    }
 
     if options.count() == before { return }
   }
 }
 
 // Returns those of the options that are in the category, and all that can go with one of them.
-fn Space.supported_by(self, category: Size, options: BitSet) -> BitSet {
+fn supported_by(space: Space, category: Size, options: BitSet) -> BitSet {
   claim every car: Car {
-    if @allows(car) and is_within(car, options) { is_within(car, result) }
+    if space.allows(car) and is_within(car, options) { is_within(car, result) }
   }
 
-  span = @spans[category]
+  span = space.spans[category]
   var supported = BitSet()
   for option in span.from..span.to {
     invariant every car: Car {
-      if @allows(car) and is_within(car, options) and car[category] < option {
+      if space.allows(car) and is_within(car, options) and car[category] < option {
         is_within(car, supported)
       }
     }
 
     if options.has(option) {
       supported.add(option)
-      supported.add_all(@partners[option])
+      supported.add_all(space.partners[option])
     }
   }
 
@@ -260,8 +79,8 @@ const max_clash_size = 8
 // Each dead end uses up one of `budget`. It first tries the options that `rank` puts highest, given
 // those chosen so far. It also gives up, even with budget left, if it comes to more than
 // `max_skips` refused cars.
-pub fn Space.find_car(
-  self,
+pub fn find_car(
+  space: Space,
   pair: Pair,
   refused: Set<Car>,
   edit budget: Int,
@@ -269,75 +88,75 @@ pub fn Space.find_car(
   max_skips: Int = Int.max_value(),
   among: BitSet = every_option(),
 ) -> Outcome {
-  claim is_answer(result, self, pair, refused, among)
+  claim is_answer(result, space, pair, refused, among)
 
   if not among.has(pair.low) or not among.has(pair.high) { return :no_car }
-  if not @partners[pair.low].has(pair.high) { return :no_car }
+  if not space.partners[pair.low].has(pair.high) { return :no_car }
 
   // Backtracking finds a clash again for each unrelated choice that came before it. A fresh start
   // begins with the categories that were to blame, and finds it just once.
-  var blame = List.filled(@spans.size, 0), trial = min(trial_dead_ends, budget)
+  var blame = List.filled(space.spans.size, 0), trial = min(trial_dead_ends, budget)
   budget -= trial
-  outcome = @backtrack(pair, refused, edit trial, edit blame, rank, max_skips, among)
+  outcome = backtrack(space, pair, refused, edit trial, edit blame, rank, max_skips, among)
   budget += trial
   if outcome is not :undecided or trial > 0 { return outcome }  // It wasn't stopped by dead ends.
 
-  pruned = @choose_and_prune(pair, refused, rank, among)
+  pruned = choose_and_prune(space, pair, refused, rank, among)
   if pruned is not :undecided { return pruned }
 
   // If the plan is tangled all over, so small a sample would only mislead the fresh start.
   if blame.count(dead_ends => dead_ends > 0) > max_clash_size {
-    blame = List.filled(@spans.size, 0)
+    blame = List.filled(space.spans.size, 0)
   }
 
-  @backtrack(pair, refused, edit budget, edit blame, rank, max_skips, among)
+  backtrack(space, pair, refused, edit budget, edit blame, rank, max_skips, among)
 }
 
 // Prunes after each choice, and never takes one back. That's slower than backtracking in an easy
 // plan, but it follows each choice along any chain of pairings. If those link the categories with
 // no loop, each option that survives pruning is in a car, so only a refused car can leave it
 // undecided.
-fn Space.choose_and_prune(
-  self,
+fn choose_and_prune(
+  space: Space,
   pair: Pair,
   refused: Set<Car>,
   rank: fn([Option], Option) -> F64,
   among: BitSet,
 ) -> Outcome {
-  proved require joins(@partners, pair.low, pair.high)
+  proved require joins(space.partners, pair.low, pair.high)
   proved require among.has(pair.low) and among.has(pair.high)
-  claim is_answer(result, self, pair, refused, among)
+  claim is_answer(result, space, pair, refused, among)
 
   var options = copy among, chosen: List<Option> = [pair.low, pair.high]
-  @settle_on(pair.low, edit options)
-  @settle_on(pair.high, edit options)
-  @prune(edit options)
+  settle_on(space, pair.low, edit options)
+  settle_on(space, pair.high, edit options)
+  prune(space, edit options)
   if not options.has(pair.low) { return :no_car }
 
-  for choice in @choices_beside(pair) {
+  for choice in choices_beside(space, pair) {
     invariant contains(chosen, pair) and is_within(chosen, among) and among.has_all(options)
 
-    (_, option) =
-      choice.ranked(options, @avoided, each => rank(chosen, each)).first() else return :undecided
+    (_, option) = choice.ranked(options, space.avoided, each => rank(chosen, each)).first()
+      else return :undecided
     chosen.push(option)
     if choice.count(options) > 1 {
-      @settle_on(option, edit options)
-      @prune(edit options)
+      settle_on(space, option, edit options)
+      prune(space, edit options)
     }
   }
 
   car = chosen.sorted()
-  if @has_car(car) and not refused.has(car) { :found(car) } else { :undecided }
+  if space.has_car(car) and not refused.has(car) { :found(car) } else { :undecided }
 }
 
 // Keeps just the option, and those that can go with it.
-fn Space.settle_on(self, option: Option, edit options: BitSet) {
-  options.retain_all(@partners[option])
+fn settle_on(space: Space, option: Option, edit options: BitSet) {
+  options.retain_all(space.partners[option])
   options.add(option)
 }
 
-fn Space.backtrack(
-  self,
+fn backtrack(
+  space: Space,
   pair: Pair,
   refused: Set<Car>,
   edit budget: Int,
@@ -346,14 +165,14 @@ fn Space.backtrack(
   max_skips: Int,
   among: BitSet,
 ) -> Outcome {
-  proved require joins(@partners, pair.low, pair.high)
+  proved require joins(space.partners, pair.low, pair.high)
   proved require among.has(pair.low) and among.has(pair.high)
-  claim is_answer(result, self, pair, refused, among)
+  claim is_answer(result, space, pair, refused, among)
 
-  var car = List.filled(@spans.size, pair.low)
-  car[@categories[pair.high]] = pair.high
+  var car = List.filled(space.spans.size, pair.low)
+  car[space.categories[pair.high]] = pair.high
   var search = Search {
-    space: self,
+    space,
     among,
     refused,
     budget,
@@ -361,70 +180,61 @@ fn Space.backtrack(
     blame,
     chosen: [pair.low, pair.high],
     car,
-    remaining: @choices_beside(pair),
+    remaining: choices_beside(space, pair),
   }
 
   // The pair's lower option is already chosen.
-  prove not is_open(search.remaining, @categories[pair.low])
-    and search.car[@categories[pair.low]] == pair.low
+  prove not is_open(search.remaining, space.categories[pair.low])
+    and search.car[space.categories[pair.low]] == pair.low
 
   // So is the higher one.
-  prove not is_open(search.remaining, @categories[pair.high])
-    and search.car[@categories[pair.high]] == pair.high
-  outcome = search.complete(@narrow(@narrow(among, pair.low), pair.high), rank)
+  prove not is_open(search.remaining, space.categories[pair.high])
+    and search.car[space.categories[pair.high]] == pair.high
+  outcome = search.complete(space.narrow(space.narrow(among, pair.low), pair.high), rank)
   budget = search.budget
   blame = search.blame
   outcome
 }
 
 // Returns true if a short search shows that the options make no car at all.
-pub fn Space.has_no_car(self, among: BitSet) -> Bool {
+pub fn has_no_car(space: Space, among: BitSet) -> Bool {
   claim if result {
-    every car: Car { not can_build(self, among, car) }
+    every car: Car { not can_build(space, among, car) }
   }
 
   refused = Set<Car>()
   var search = Search {
-    space: self,
+    space,
     among,
     refused,
     budget: trial_dead_ends,
     skips_left: 0,
-    blame: List.filled(@spans.size, 0),
+    blame: List.filled(space.spans.size, 0),
     chosen: [],
-    car: List.filled(@spans.size, Option(0)),
-    remaining: List.filled_by(@spans.size, at => Choice { category: at, span: @spans[at] }),
+    car: List.filled(space.spans.size, Option(0)),
+    remaining: List.filled_by(space.spans.size, at => Choice {
+      category: at,
+      span: space.spans[at],
+    }),
   }
 
   search.complete(among, (_, _) => 0.0) is :no_car
 }
 
-fn Space.choices_beside(self, pair: Pair) -> List<Choice> {
-  claim are_choices(self, result)
-  claim every at, span in @spans {
+fn choices_beside(space: Space, pair: Pair) -> List<Choice> {
+  claim are_choices(space, result)
+  claim every at, span in space.spans {
     is_open(result, at) == not (span.has(pair.low) or span.has(pair.high))
   }
 
   var choices = List<Choice>()
-  for category, span in @spans {
+  for category, span in space.spans {
     if not span.has(pair.low) and not span.has(pair.high) {
       choices.push(Choice { category, span })
     }
   }
 
   choices
-}
-
-fn Span.has(self, option: Int) -> Bool { @from <= option < @to }
-
-// Returns the candidates that can go with the option.
-fn Space.narrow(self, take candidates: BitSet, option: Option) -> BitSet {
-  claim every other: Int {
-    result.has(other) == ((old candidates).has(other) and joins(@partners, option, other))
-  }
-
-  candidates.retain_all(@partners[option])
-  candidates
 }
 
 // A category to choose from.

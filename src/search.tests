@@ -1,10 +1,10 @@
 import random
 import ./helpers { World, has_both, pigeonhole_plan, plan_of, random_world }
-import ./plan { pairs_in }
+import ./plan { Plan, pairs_in }
 
 fn find(plan: Plan, pair: Pair, max_dead_ends: Int) -> Outcome {
   var budget = max_dead_ends
-  Space(plan).find_car(pair, Set(), edit budget, (_, _) => 0.0)
+  find_car(Space(plan), pair, Set(), edit budget, (_, _) => 0.0)
 }
 
 test "a car is found exactly when one exists that wasn't refused" (seed: u64) {
@@ -18,7 +18,8 @@ test "a car is found exactly when one exists that wasn't refused" (seed: u64) {
   space = Space(world.plan())
   for (a, b) in world.pairs() {
     var budget = 1000
-    match space.find_car(
+    match find_car(
+      space,
       Pair(Option(a), Option(b)),
       refused_set,
       edit budget,
@@ -37,7 +38,7 @@ test "a car is found exactly when one exists that wasn't refused" (seed: u64) {
 test "the options that rank highest are tried first" {
   var budget = 0
   space = Space(plan_of([1, 1, 3, 3], forbidden: [(0, 7)]))
-  outcome = space.find_car(Pair(0, 1), Set(), edit budget, (_, option) => F64(option))
+  outcome = find_car(space, Pair(0, 1), Set(), edit budget, (_, option) => F64(option))
   expect outcome == :found([0, 1, 4, 6])
 }
 
@@ -72,7 +73,7 @@ test "categories that no pairing mentions don't make a small tangle hard" (seed:
   space = Space(plan_of(world.sizes + unrelated, world.forbidden))
   for (a, b) in world.pairs() {
     var budget = 100  // what a search gets once the call's reserve is spent
-    outcome = space.find_car(Pair(Option(a), Option(b)), Set(), edit budget, (_, _) => rng.float())
+    outcome = find_car(space, Pair(Option(a), Option(b)), Set(), edit budget, (_, _) => rng.float())
     expect outcome is not :undecided
     expect (outcome is :found(_)) == cars.any(car => has_both(car, (a, b)))
   }
@@ -99,7 +100,7 @@ test "a search among some of the options finds a car exactly when they make one"
   for (a, b) in world.pairs() {
     var budget = 1000
     pair = Pair(Option(a), Option(b))
-    match space.find_car(pair, Set(), edit budget, (_, _) => rng.float(), among: among) {
+    match find_car(space, pair, Set(), edit budget, (_, _) => rng.float(), among: among) {
       :found(car) => expect cars.has(car.map(option => Int(option))) and pairs_in(car).has(pair)
       :no_car => expect not cars.any(car => has_both(car, (a, b)))
       :undecided => panic("a small world needs few dead ends")
@@ -112,7 +113,7 @@ test "pruning loses no car" (seed: u64) {
   world = random_world(edit rng)
   before = random_options(world, edit rng)
   var after = copy before
-  Space(world.plan()).prune(edit after)
+  prune(Space(world.plan()), edit after)
   for car in world.cars() {
     expect car.all(option => after.has(option)) == car.all(option => before.has(option))
   }
@@ -121,17 +122,10 @@ test "pruning loses no car" (seed: u64) {
 test "pruning follows a chain of forbidden pairings" {
   space = Space(plan_of([2, 2, 2], forbidden: [(2, 4), (0, 3)]))
   var options = BitSet.of([0, 1, 2, 3, 4])
-  space.prune(edit options)
+  prune(space, edit options)
   expect options.list() == [1, 3, 4]
 
   options = BitSet.of([0, 2, 3, 4])
-  space.prune(edit options)
+  prune(space, edit options)
   expect options.is_empty()
-}
-
-test "options that leave no choice make one car, which may be forbidden" {
-  space = Space(plan_of([2, 2, 2], forbidden: [(1, 4)]))
-  expect space.only_car(BitSet.of([1, 2, 4])) == [1, 2, 4]
-  expect space.only_car(BitSet.of([1, 2, 4, 5])) is none
-  expect space.has_car([1, 2, 5]) and not space.has_car([1, 2, 4])
 }
