@@ -3,9 +3,10 @@ import bitset { BitSet }
 import random { Rng }
 import ./budget { Budget }
 import ./fleet { Fleet, Holders }
+import ./outcome { Outcome, is_answer }
 import ./plan { Car, Pair }
 import ./prospects { Prospects, Worth, chance_of_supply }
-import ./search { Outcome, find_car, is_answer }
+import ./search { find_car }
 import ./space { Space }
 
 // A search for a promising car gives up after this many refused ones. Refusals gather where the

@@ -1,9 +1,12 @@
 // Finds a car around a pair in any of a garage's vehicles. A fixed vehicle needs no search, so its
 // car is found however tangled the plan is.
 import bitset { BitSet }
+import ./backtracking { has_no_car }
 import ./garage { Garage, is_within }
+import ./outcome { Outcome, is_answer, is_solution }
 import ./plan { Car, Option, Pair }
-import ./search { Outcome, find_car, has_no_car, is_answer, is_solution, prune }
+import ./pruning { prune }
+import ./search { find_car }
 import ./space { Space, has_only }
 
 // Each vehicle's options, without some that none of its cars can have. A withdrawn one has none.

@@ -1,3 +1,4 @@
+import bitset { BitSet }
 import random
 import ./garage { Garage, Listing }
 import ./plan { Name, Named, Plan }
@@ -132,6 +133,11 @@ pub fn random_vehicles(world: World, edit rng: random.Rng) -> List<List<Int>> {
   }
 
   vehicles
+}
+
+pub fn random_options(world: World, edit rng: random.Rng) -> BitSet {
+  share = 0.5 + rng.float() / 2.0
+  BitSet.of(List.filled_by(world.sizes.sum(), i => Size(i)).filter(_ => rng.chance(share)))
 }
 
 pub fn has_both(car: [Int], pair: (Int, Int)) -> Bool { car.has(pair.0) and car.has(pair.1) }

@@ -1,5 +1,5 @@
 import random
-import ./helpers { World, has_both, pigeonhole_plan, plan_of, random_world }
+import ./helpers { World, has_both, pigeonhole_plan, plan_of, random_options, random_world }
 import ./plan { Plan, pairs_in }
 
 fn find(plan: Plan, pair: Pair, max_dead_ends: Int) -> Outcome {
@@ -85,11 +85,6 @@ test "a search that runs out of budget doesn't say that there's no car" {
   expect find(plan, Pair(0, 8), 1000) == :no_car
 }
 
-fn random_options(world: World, edit rng: random.Rng) -> BitSet {
-  share = 0.5 + rng.float() / 2.0
-  BitSet.of(List.filled_by(world.sizes.sum(), i => Size(i)).filter(_ => rng.chance(share)))
-}
-
 test "a search among some of the options finds a car exactly when they make one" (seed: u64) {
   var rng = random.new(seed)
   world = random_world(edit rng)
@@ -106,26 +101,4 @@ test "a search among some of the options finds a car exactly when they make one"
       :undecided => panic("a small world needs few dead ends")
     }
   }
-}
-
-test "pruning loses no car" (seed: u64) {
-  var rng = random.new(seed)
-  world = random_world(edit rng)
-  before = random_options(world, edit rng)
-  var after = copy before
-  prune(Space(world.plan()), edit after)
-  for car in world.cars() {
-    expect car.all(option => after.has(option)) == car.all(option => before.has(option))
-  }
-}
-
-test "pruning follows a chain of forbidden pairings" {
-  space = Space(plan_of([2, 2, 2], forbidden: [(2, 4), (0, 3)]))
-  var options = BitSet.of([0, 1, 2, 3, 4])
-  prune(space, edit options)
-  expect options.list() == [1, 3, 4]
-
-  options = BitSet.of([0, 2, 3, 4])
-  prune(space, edit options)
-  expect options.is_empty()
 }
