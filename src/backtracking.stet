@@ -2,16 +2,18 @@
 import bitset { BitSet }
 import ./choice { Choice, are_choices, choices_beside, is_open }
 import ./garage { is_within }
-import ./outcome { Outcome, is_answer }
-import ./plan { Car, Option, Pair }
+import ./outcome { Outcome }
+import ./plan { Car, Option }
 import ./space { Space, joins }
 
 // How many dead ends a short search may meet.
 pub const trial_dead_ends = 32
 
+// Looks for a car that has the `given` options. The other parameters are those of
+// `search.find_car`, and `blame` counts the dead ends that each category has had a part in.
 pub fn backtrack(
   space: Space,
-  pair: Pair,
+  given: [Option],
   refused: Set<Car>,
   edit budget: Int,
   edit blame: List<Int>,
@@ -19,12 +21,23 @@ pub fn backtrack(
   max_skips: Int,
   among: BitSet,
 ) -> Outcome {
-  proved require joins(space.partners, pair.low, pair.high)
-  proved require among.has(pair.low) and among.has(pair.high)
-  claim is_answer(result, space, pair, refused, among)
+  proved require is_within(given, among) and every i, a in given {
+    a < space.categories.size and every j, b in given { i == j or joins(space.partners, a, b) }
+  }
 
-  var car = List.filled(space.spans.size, pair.low)
-  car[space.categories[pair.high]] = pair.high
+  claim if result is :found(car) { completes(car, given, space, among) and not refused.has(car) }
+  claim if result is :no_car {
+    every car: Car {
+      if completes(car, given, space, among) { refused.has(car) }
+    }
+  }
+
+  var car = List.filled(space.spans.size, Option(0)), candidates = copy among
+  for option in given {
+    car[space.categories[option]] = option
+    candidates = space.narrow(candidates, option)
+  }
+
   var search = Search {
     space,
     among,
@@ -32,22 +45,19 @@ pub fn backtrack(
     budget,
     skips_left: max_skips,
     blame,
-    chosen: [pair.low, pair.high],
+    chosen: copy given,
     car,
-    remaining: choices_beside(space, pair),
+    remaining: choices_beside(space, given),
   }
 
-  // The pair's lower option is already chosen.
-  prove not is_open(search.remaining, space.categories[pair.low])
-    and search.car[space.categories[pair.low]] == pair.low
-
-  // So is the higher one.
-  prove not is_open(search.remaining, space.categories[pair.high])
-    and search.car[space.categories[pair.high]] == pair.high
-  outcome = search.complete(space.narrow(space.narrow(among, pair.low), pair.high), rank)
+  outcome = search.complete(candidates, rank)
   budget = search.budget
   blame = search.blame
   outcome
+}
+
+pub spec fn completes(car: Car, given: [Option], space: Space, among: BitSet) -> Bool {
+  can_build(space, among, car) and every option in given { car.has(option) }
 }
 
 // Returns true if a short search shows that the options make no car at all.
@@ -56,23 +66,8 @@ pub fn has_no_car(space: Space, among: BitSet) -> Bool {
     every car: Car { not can_build(space, among, car) }
   }
 
-  refused = Set<Car>()
-  var search = Search {
-    space,
-    among,
-    refused,
-    budget: trial_dead_ends,
-    skips_left: 0,
-    blame: List.filled(space.spans.size, 0),
-    chosen: [],
-    car: List.filled(space.spans.size, Option(0)),
-    remaining: List.filled_by(space.spans.size, at => Choice {
-      category: at,
-      span: space.spans[at],
-    }),
-  }
-
-  search.complete(among, (_, _) => 0.0) is :no_car
+  var budget = trial_dead_ends, blame = List.filled(space.spans.size, 0)
+  backtrack(space, [], Set(), edit budget, edit blame, (_, _) => 0.0, 0, among) is :no_car
 }
 
 type Search {

@@ -1,7 +1,7 @@
 // The categories that a search has yet to choose from, and the order in which it tries their
 // options.
 import bitset { BitSet }
-import ./plan { Option, Pair }
+import ./plan { Option }
 import ./space { Space, Span }
 
 pub data Choice { category: Size, span: Span }
@@ -15,17 +15,15 @@ pub spec fn are_choices(space: Space, remaining: [Choice]) -> Bool {
     and every choice in remaining { space.spans.get(choice.category) == choice.span }
 }
 
-pub fn choices_beside(space: Space, pair: Pair) -> List<Choice> {
+pub fn choices_beside(space: Space, chosen: [Option]) -> List<Choice> {
   claim are_choices(space, result)
   claim every at, span in space.spans {
-    is_open(result, at) == not (span.has(pair.low) or span.has(pair.high))
+    is_open(result, at) == not any option in chosen { span.has(option) }
   }
 
   var choices = List<Choice>()
   for category, span in space.spans {
-    if not span.has(pair.low) and not span.has(pair.high) {
-      choices.push(Choice { category, span })
-    }
+    if not chosen.any(option => span.has(option)) { choices.push(Choice { category, span }) }
   }
 
   choices

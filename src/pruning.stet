@@ -68,7 +68,7 @@ pub fn choose_and_prune(
   prune(space, edit options)
   if not options.has(pair.low) { return :no_car }
 
-  for choice in choices_beside(space, pair) {
+  for choice in choices_beside(space, [pair.low, pair.high]) {
     invariant contains(chosen, pair) and is_within(chosen, among) and among.has_all(options)
 
     (_, option) = choice.ranked(options, space.avoided, each => rank(chosen, each)).first()

@@ -32,9 +32,10 @@ pub fn find_car(
 
   // Backtracking finds a clash again for each unrelated choice that came before it. A fresh start
   // begins with the categories that were to blame, and finds it just once.
+  given = [pair.low, pair.high]
   var blame = List.filled(space.spans.size, 0), trial = min(trial_dead_ends, budget)
   budget -= trial
-  outcome = backtrack(space, pair, refused, edit trial, edit blame, rank, max_skips, among)
+  outcome = backtrack(space, given, refused, edit trial, edit blame, rank, max_skips, among)
   budget += trial
   if outcome is not :undecided or trial > 0 { return outcome }  // It wasn't stopped by dead ends.
 
@@ -46,5 +47,5 @@ pub fn find_car(
     blame = List.filled(space.spans.size, 0)
   }
 
-  backtrack(space, pair, refused, edit budget, edit blame, rank, max_skips, among)
+  backtrack(space, given, refused, edit budget, edit blame, rank, max_skips, among)
 }
