@@ -8,16 +8,15 @@ import ./garage { Garage, has_listing, is_listed_for }
 import ./plan { Invalid, Option, Plan, are_called, has_catalog, has_pairings, is_called, obeys }
 import ./report
 import ./tested { Entry, find_tests, has_entries, has_pair }
+import ./time_limits { Phase }
 import ./updates
 import ./wire
 
-// How long a caller may pause during a call, whether it owes an answer or is reading the report.
-// Somebody may have to go and look for a car.
-const max_pause = 15m
-
 pub const options: listener.Options = listener.Options {
-  shutdown_timeout: 4s,
-  close_wait: max_pause,  // A line sent after the close would get a reset, and not be ignored.
+  idle_timeout: Phase.before_start.max_silence,
+  write_timeout: Phase.before_start.max_unread,
+  close_wait: time_limits.close_wait,
+  shutdown_timeout: time_limits.shutdown_timeout,
   files_per_connection: 0,
   memory_per_connection: 32 << 20,
   limits: tasks.Limits { cpu: :per_slice(10s), memory: 128 << 20 },
@@ -88,13 +87,12 @@ fn serve(edit connection: Connection, start: wire.Start, entries: [Entry]) {
   var call = Call(plan, start.attempts, garage, tests)
   send(edit connection, call, report.started(call, start.update))
   connection.flush()
-  connection.idle_timeout = max_pause
-  connection.write_timeout = max_pause
+  Phase.questions.begin(edit connection)
   pick_cars(edit connection, edit call)
 
   // This comes before the report, so a caller who has read that can call again at once.
   hold.end()
-  deliver(edit connection, max_pause, output => send_report(edit output, call))
+  deliver(edit connection, output => send_report(edit output, call))
 }
 
 fn pick_cars(edit connection: Connection, edit call: Call) {
