@@ -225,7 +225,7 @@ fn serve_two_calls() -> u8 {
       8090,
       listener.Options { ..talk.options, max_connections: 2 },
       _ => {},
-      connection => talk.handle_call(edit connection),
+      connection => talk.handle_connection(edit connection),
       talk.send_goodbye,
     )
   }

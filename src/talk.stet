@@ -22,7 +22,7 @@ pub const options: listener.Options = listener.Options {
   limits: tasks.Limits { cpu: :per_slice(10s), memory: 128 << 20 },
 }
 
-pub fn handle_call(edit connection: Connection) {
+pub fn handle_connection(edit connection: Connection) {
   claim never uses Connection.send except [send, send_error]
 
   // Only an answer that has just been read can accept or refuse a car, withdraw a vehicle or stop
@@ -35,15 +35,16 @@ pub fn handle_call(edit connection: Connection) {
     last receive_answer returned heard and identical(heard, answer)
   }
 
-  run_call(edit connection) catch Invalid(e) { send_error(edit connection, :invalid, e.message) }
+  {
+    wire.Opening { start, entries } = wire.decode_opening(read_line(edit connection))
+    run_call(edit connection, start, entries)
+  } catch Invalid(e) {
+    send_error(edit connection, :invalid, e.message)
+  }
 }
 
-fn run_call(edit connection: Connection) {
-  wire.Opening { start, entries } = wire.decode_opening(read_line(edit connection))
-  serve(edit connection, start, entries)
-}
-
-fn serve(edit connection: Connection, start: wire.Start, entries: [Entry]) {
+// Runs a call from its start to its report, and fails before the first reply if the start is bad.
+fn run_call(edit connection: Connection, start: wire.Start, entries: [Entry]) {
   // Whatever is sent is about the plan that was submitted, and its update was free.
   claim before send(_, call, _) {
     has_catalog(call.ledger.plan, start.options)
