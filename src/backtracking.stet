@@ -33,7 +33,14 @@ pub fn backtrack(
   }
 
   var car = List.filled(space.spans.size, Option(0)), candidates = copy among
-  for option in given {
+  for at, option in given {
+    invariant car.size == space.spans.size
+    invariant every done in given[..at] { car[space.categories[done]] == done }
+    invariant every other: Int {
+      candidates.has(other)
+        == (among.has(other) and every done in given[..at] { joins(space.partners, done, other) })
+    }
+
     car[space.categories[option]] = option
     candidates = space.narrow(candidates, option)
   }

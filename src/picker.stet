@@ -79,9 +79,9 @@ pub fn Picker.new(
   claim result.attempts == attempts
 
   space = Space(plan)
-  pool = Pool { space, fleet: Fleet(garage, space) }
+  pool = Pool { fleet: Fleet(garage, space), space }
   Picker {
-    prospects: Prospects(space.partners, plan.categories.size),
+    prospects: Prospects(pool.space.partners, plan.categories.size),
     explainer: Explainer(pool),
     left: pool,
     finder: Finder { budget: Budget(dead_ends) },
