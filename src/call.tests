@@ -1,8 +1,8 @@
 import random
 import ./budget { DeadEnds }
-import ./helpers {
-  Model, garage_of, has_both, pigeonhole_plan, plan_of, random_trap, random_vehicles, random_world,
-}
+import ./helpers { garage_of, pigeonhole_plan, pigeonholes, plan_of }
+import ./model { Model }
+import ./worlds { has_both, random_trap, random_vehicles, random_world }
 
 // Runs the call until it has a proposal, or returns none if it finishes first.
 fn Call.next_car(edit self) -> List<Int>? {
@@ -216,20 +216,27 @@ test "useless options cost no other pair its test" (seed: u64) {
 }
 
 test "a useless option doesn't use up the reserve that another pair needs" {
-  // Option 81 takes an address from all nine ECUs. So do 83 and 85 together, from a group of four.
-  var forbidden = List<(Int, Int)>()
-  for (first, size) in [(0, 9), (87, 4)] {
-    for b in 0..size * size {
-      for a in b % size..b by size { forbidden.push((first + a, first + b)) }
-    }
-  }
+  // Nine ECUs share nine addresses, and four radios share four channels. Between those two groups
+  // come three categories of two options, whose first options are these.
+  legacy = 9 * 9
+  front_jammer = legacy + 2
+  rear_jammer = legacy + 4
+  radios = legacy + 6
 
-  forbidden.append(List.filled_by(9, ecu => (ecu * 9, 81)))
-  forbidden.extend([(83, 87), (83, 91), (85, 95), (85, 99)])
+  // Legacy takes the first address from every ECU, so no car has it. Each jammer takes the first
+  // channel from two of the radios, so no car has both.
+  forbidden = pigeonholes(9, 9)
+    + List.filled_by(9, ecu => (ecu * 9, legacy))
+    + pigeonholes(4, 4, first: radios)
+    + List.filled_by(
+      4,
+      radio => (if radio < 2 { front_jammer } else { rear_jammer }, radios + radio * 4),
+    )
   plan = plan_of(List.filled(9, 9) + [2, 2, 2] + List.filled(4, 4), forbidden)
   dead_ends = DeadEnds { per_search: 0, reserve: 1000 }
   call = run(Call.with_dead_ends(plan, default_attempts, dead_ends), _ => true)
-  expect call.gaps().has(Gap { pair: Pair(83, 85), reason: :impossible })
+  expect call.gaps()
+    .has(Gap { pair: Pair(Option(front_jammer), Option(rear_jammer)), reason: :impossible })
 }
 
 test "a refusal isn't blamed for a pair that the plan may rule out by itself" {

@@ -1,6 +1,7 @@
 import random
-import ./helpers { garage_of, has_both, pigeonhole_plan, plan_of, random_vehicles, random_world }
+import ./helpers { garage_of, pigeonhole_plan, plan_of }
 import ./plan { Plan }
+import ./worlds { has_both, random_vehicles, random_world }
 
 fn search_each(plan: Plan, vehicles: [List<Int>], pair: Pair, max_dead_ends: Int) -> Outcome {
   space = Space(plan)

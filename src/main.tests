@@ -5,8 +5,9 @@ import random
 import tasks
 import server/listener
 import server/scenarios { checkpoint, close, send_sigterm, wait, write_bytes }
-import ./helpers { Model, World, random_vehicles, random_world }
+import ./model { Model }
 import ./reasons { Reason }
+import ./worlds { World, random_vehicles, random_world }
 
 fn with_server(scenario: fn()) {
   scenarios.run(main, settings: ["--listen", "127.0.0.1:8090"], scenario)

@@ -1,4 +1,5 @@
-import ./helpers { World, pigeonhole_plan }
+import ./helpers { pigeonhole_plan }
+import ./worlds { World }
 
 test "once the reserve is spent, hard pairs are set aside as undecided" {
   ledger = Ledger(pigeonhole_plan(9, 8))

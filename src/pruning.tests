@@ -1,5 +1,6 @@
 import random
-import ./helpers { plan_of, random_options, random_world }
+import ./helpers { plan_of }
+import ./worlds { random_options, random_world }
 
 test "pruning loses no car" (seed: u64) {
   var rng = random.new(seed)

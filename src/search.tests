@@ -1,6 +1,7 @@
 import random
-import ./helpers { World, has_both, pigeonhole_plan, plan_of, random_options, random_world }
+import ./helpers { pigeonhole_plan, plan_of }
 import ./plan { Plan, pairs_in }
+import ./worlds { World, has_both, random_options, random_world }
 
 fn find(plan: Plan, pair: Pair, max_dead_ends: Int) -> Outcome {
   var budget = max_dead_ends
