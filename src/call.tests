@@ -5,16 +5,16 @@ import ./model { Model }
 import ./worlds { has_both, random_trap, random_vehicles, random_world }
 
 // Runs the call until it has a proposal, or returns none if it finishes first.
-fn Call.next_car(edit self) -> List<Int>? {
+fn Call.next_car(edit self) -> Car? {
   while @proposal is none {
     if @ending is not none { return none }
     @advance()
   }
 
-  @proposal.map(car => car.map(option => Int(option)))
+  @proposal
 }
 
-fn run(take call: Call, can_supply: fn([Int]) -> Bool) -> Call {
+fn run(take call: Call, can_supply: fn([Option]) -> Bool) -> Call {
   while call.next_car() is some(car) {
     if can_supply(car) { call.accept() } else { call.refuse() }
   }
@@ -105,7 +105,7 @@ fn check_random_call(
   if has_garage { model.garage = random_vehicles(model.world, edit rng) }
   garage = model.garage.map(vehicles => garage_of(plan, vehicles)) else Garage.unlisted()
   brought = if brings_cars { model.bring_random_cars(edit rng) } else { [] }
-  tested = brought.map(((car, vehicle)) => Test { car: car.map(number => Option(number)), vehicle })
+  tested = brought.map(((car, vehicle)) => Test { car, vehicle })
   var call = Call.with_dead_ends(plan, model.attempts, dead_ends, garage, tested)
   expect call.answers() == 0
   model.check_counts(call.ledger.total(), call.ledger.covered.size)
@@ -120,7 +120,7 @@ fn check_random_call(
       model.withdrawn.push(vehicle)
     } else if rng.chance(refusal_rate) {
       lacking = if rng.chance(0.2) { rng.sample(car, rng.between(1, 2)) } else { [] }
-      call.refuse(lacking.map(number => Option(number)))
+      call.refuse(lacking)
       model.refused.push(car)
       if not lacking.is_empty() { model.lacking.push(lacking) }
     } else {
@@ -132,9 +132,9 @@ fn check_random_call(
     model.check_counts(call.ledger.total(), call.ledger.covered.size)
   }
 
-  expect call.ledger.accepted.map(car => car.map(option => Int(option))) == model.accepted
+  expect call.ledger.accepted == model.accepted
   expect call.ledger.bookings.map(vehicle => Int(vehicle)) == model.bookings
-  model.check_gaps(call.gaps().map(gap => ((Int(gap.pair.low), Int(gap.pair.high)), gap.reason)))
+  model.check_gaps(call.gaps().map(gap => (gap.pair, gap.reason)))
 }
 
 test "a plan in which everything is forbidden has nothing to cover" {
@@ -205,8 +205,9 @@ test "useless options cost no other pair its test" (seed: u64) {
   plan = world.plan()
 
   // Each of these vehicles has one address for the same ECU, so together they can be any car.
-  first = world.sizes[..world.sizes.find(ecus) else panic("there's an ECU")].sum()
-  vehicles: List<List<Int>> = List.filled_by(ecus, i => [first + i])
+  addresses =
+    world.categories().first_where(options => options.size == ecus) else panic("there's an ECU")
+  vehicles: List<List<Option>> = addresses.map(address => [address])
   garage = if rng.chance(0.5) { garage_of(plan, vehicles) } else { Garage.unlisted() }
 
   dead_ends = DeadEnds { per_search: 10, reserve: rng.below(3000) }
@@ -272,7 +273,7 @@ test "the list is short" {
 }
 
 // How many cars it takes to always pick the one with the most new pairs.
-fn greedy_length(cars: [List<Int>]) -> Int {
+fn greedy_length(cars: [Car]) -> Int {
   var new_pairs = cars.map(car => { car.flat_map(a => car.filter(b => a < b).map(b => (a, b))) })
 
   var length = 0
@@ -290,7 +291,7 @@ test "the list from fixed vehicles is about as short as a greedy one" {
   var rng = random.new(1)
   vehicles = List.filled_by(each(60, 500), _ => {
     List.filled_by(sizes.size, at => {
-      sizes[..at].sum() + if rng.chance(variety) { rng.below(sizes[at]) } else { 0 }
+      Option(sizes[..at].sum() + if rng.chance(variety) { rng.below(sizes[at]) } else { 0 })
     })
   })
 
@@ -327,23 +328,27 @@ test "a caller who allows enough attempts is asked for every car, down to the la
 
 // The caller can't supply the `hidden` pairs, or any pair with a `dead` option, and never says why.
 // Returns the gaps that are left although some car that it can supply has them.
-fn needless_gaps(dead: [Int], hidden: [(Int, Int)]) -> List<Gap> {
+fn needless_gaps(dead: [Option], hidden: [Pair]) -> List<Gap> {
   call = run(Call(plan_of([5, 4, 6, 8, 3, 3, 2, 2, 4, 5])), car => {
     not dead.any(option => car.has(option)) and not hidden.any(pair => has_both(car, pair))
   })
 
   expect call.ledger.accepted.size <= 60
   call.gaps().filter(gap => {
-    not dead.has(gap.pair.low)
-      and not dead.has(gap.pair.high)
-      and not hidden.has((gap.pair.low, gap.pair.high))
+    not dead.has(gap.pair.low) and not dead.has(gap.pair.high) and not hidden.has(gap.pair)
   })
 }
 
 test "unexplained refusals are worked around" {
   expect needless_gaps(dead: [1, 22, 29], hidden: []) == []
-  expect needless_gaps(dead: [], hidden: [(0, 5), (2, 30), (9, 16), (23, 31), (33, 41)]) == []
-  expect needless_gaps(dead: [15], hidden: [(3, 26), (6, 37)]) == []
+  expect needless_gaps(dead: [], hidden: [
+    Pair(0, 5),
+    Pair(2, 30),
+    Pair(9, 16),
+    Pair(23, 31),
+    Pair(33, 41),
+  ]) == []
+  expect needless_gaps(dead: [15], hidden: [Pair(3, 26), Pair(6, 37)]) == []
 }
 
 test "a call ends once it has had too many refusals" {
@@ -354,8 +359,8 @@ test "a call ends once it has had too many refusals" {
 
 test "a fixed vehicle covers its pairs, however tangled the plan is" {
   plan = pigeonhole_plan(12, 12)
-  diagonal = List.filled_by(12, i => i * 13)
-  hard = List.filled_by(144, i => i).filter(i => i % 12 != 11)
+  diagonal = List.filled_by(12, i => Option(i * 13))
+  hard = List.filled_by(144, i => Option(i)).filter(i => i % 12 != 11)
   dead_ends = DeadEnds { per_search: 0, reserve: 0 }
   garage = garage_of(plan, [hard, diagonal])
   call = run(Call.with_dead_ends(plan, default_attempts, dead_ends, garage), _ => true)
@@ -364,7 +369,7 @@ test "a fixed vehicle covers its pairs, however tangled the plan is" {
 
 test "a withdrawal uses no attempt, however many there are" {
   plan = plan_of([1, 1])
-  var call = Call(plan, 1, garage_of(plan, List.filled(4, List<Int>())))
+  var call = Call(plan, 1, garage_of(plan, List.filled(4, List<Option>())))
   for vehicle in 0..3 {
     expect call.next_car() == [0, 1] and call.vehicle() == vehicle
     call.withdraw()
@@ -393,7 +398,7 @@ test "a pair doesn't stay given up once it's lacked, even with no budget" (seed:
   var call = Call.with_dead_ends(plan, 1, DeadEnds { per_search: 0, reserve: 0 }, garage)
   var lacked = List<Option>()
   while call.next_car() is some(car) {
-    lacking = rng.sample(car, Int(rng.chance(0.1))).map(number => Option(number))
+    lacking = rng.sample(car, Int(rng.chance(0.1)))
     call.refuse(lacking)
     lacked.extend(lacking)
   }

@@ -1,9 +1,9 @@
 import random
 import ./helpers { garage_of, pigeonhole_plan, plan_of }
 import ./plan { Plan }
-import ./worlds { has_both, random_vehicles, random_world }
+import ./worlds { check_outcome, random_vehicles, random_world }
 
-fn search_each(plan: Plan, vehicles: [List<Int>], pair: Pair, max_dead_ends: Int) -> Outcome {
+fn search_each(plan: Plan, vehicles: [List<Option>], pair: Pair, max_dead_ends: Int) -> Outcome {
   space = Space(plan)
   var fleet = Fleet(garage_of(plan, vehicles), space), budget = max_dead_ends
   holders = fleet.holders(space, pair, Set())
@@ -15,32 +15,23 @@ test "a car is found exactly when a vehicle can be one that wasn't refused" (see
   world = random_world(edit rng)
   vehicles = random_vehicles(world, edit rng)
   share = rng.float()
-  refused = world.cars().filter(_ => rng.chance(share))
-  refused_set = Set.of(refused.map(car => car.map(number => Option(number))))
+  refused = Set.of(world.cars().filter(_ => rng.chance(share)))
   left = world.cars().filter(car => {
     not refused.has(car) and vehicles.any(vehicle => world.can_be(vehicle, car))
   })
 
   space = Space(world.plan())
   var fleet = Fleet(garage_of(world.plan(), vehicles), space)
-  for (a, b) in world.pairs() {
-    pair = Pair(Option(a), Option(b))
-    holders = fleet.holders(space, pair, refused_set)
+  for pair in world.pairs() {
+    holders = fleet.holders(space, pair, refused)
     var budget = 1_000_000
     outcome: Outcome = if holders.cars.first() is some(car) {
       :found(car)
     } else {
-      fleet.search_each(holders, space, pair, refused_set, edit budget, (_, _) => rng.float())
+      fleet.search_each(holders, space, pair, refused, edit budget, (_, _) => rng.float())
     }
 
-    match outcome {
-      :found(car) => {
-        numbers = car.map(option => Int(option))
-        expect left.has(numbers) and has_both(numbers, (a, b))
-      }
-      :no_car => expect not left.any(car => has_both(car, (a, b)))
-      :undecided => panic("a small world needs few dead ends")
-    }
+    check_outcome(outcome, pair, left)
   }
 }
 
@@ -60,7 +51,9 @@ test "a vehicle holds no pair if it takes a search to see that all its cars are 
 }
 
 // Every option but the last of each category, in a plan with eight in each.
-fn without_last_options() -> List<Int> { List.filled_by(64, i => i).filter(i => i % 8 != 7) }
+fn without_last_options() -> List<Option> {
+  List.filled_by(64, i => Option(i)).filter(i => i % 8 != 7)
+}
 
 test "a hard vehicle doesn't use up the budget of an easy one, or pass for having no car" {
   plan = pigeonhole_plan(8, 8)
@@ -70,5 +63,5 @@ test "a hard vehicle doesn't use up the budget of an easy one, or pass for havin
 
 test "vehicles that are alike take one search" {
   plan = plan_of([2, 2, 2], forbidden: [(0, 4), (2, 5)])
-  expect search_each(plan, List.filled(100, List<Int>()), Pair(0, 2), 1) == :no_car
+  expect search_each(plan, List.filled(100, List<Option>()), Pair(0, 2), 1) == :no_car
 }

@@ -1,6 +1,6 @@
 // Builds plans and garages from numbers.
 import ./garage { Garage, Listing }
-import ./plan { Name, Named, Plan }
+import ./plan { Name, Named, Option, Plan }
 
 // Makes a plan with this many options in each category. Each is named by its number in the plan,
 // which is also how `forbidden` gives them.
@@ -20,7 +20,7 @@ pub fn plan_of(sizes: [Int], forbidden: [(Int, Int)] = []) -> Plan {
 }
 
 // Each vehicle is given as the options on its lists, so a category with none of them is left out.
-pub fn garage_of(plan: Plan, vehicles: [List<Int>]) -> Garage {
+pub fn garage_of(plan: Plan, vehicles: [List<Option>]) -> Garage {
   var listing = Listing()
   for at, options in vehicles {
     edit lists = listing.get_or_insert(Name("v{at}"), Map())

@@ -36,7 +36,7 @@ test "a car can't be proposed if it has an option or a pair that the caller lack
   expect not ledger.may_propose([0, 3, 5]) and ledger.may_propose([1, 2, 5])
 }
 
-fn ledger_with(vehicles: [List<Int>]) -> Ledger {
+fn ledger_with(vehicles: [List<Option>]) -> Ledger {
   plan = plan_of([2, 2, 2])
   Ledger(plan, garage_of(plan, vehicles))
 }

@@ -6,6 +6,7 @@ import tasks
 import server/listener
 import server/scenarios { checkpoint, close, send_sigterm, wait, write_bytes }
 import ./model { Model }
+import ./plan { Option, Pair }
 import ./reasons { Reason }
 import ./worlds { World, random_vehicles, random_world }
 
@@ -518,11 +519,11 @@ fn Names.new(world: World, edit rng: random.Rng) -> Names {
   Names { options }
 }
 
-fn Names.write(self, options: [Int]) -> Text { json.encode(Map.of(options, at => @options[at])) }
+fn Names.write(self, options: [Option]) -> Text { json.encode(Map.of(options, at => @options[at])) }
 
-fn Names.read(self, line: Str, member: Str) -> List<Int> {
+fn Names.read(self, line: Str, member: Str) -> List<Option> {
   json.parse(line).at(member).decode<Map<Text, Text>>().map((category, name) => {
-    @options.find((category, name)) else panic("a name wasn't submitted")
+    Option(@options.find((category, name)) else panic("a name wasn't submitted"))
   })
 }
 
@@ -557,8 +558,7 @@ fn Names.random_entries(self, edit model: Model, edit rng: random.Rng) -> List<T
 
 fn Names.start(self, update: Str, model: Model, edit rng: random.Rng) -> Text {
   catalog = by_category(@options)
-  forbidden =
-    model.world.forbidden.map(((a, b)) => @write(if rng.chance(0.5) { [a, b] } else { [b, a] }))
+  forbidden = model.world.forbidden.map(pair => @write(rng.sample([pair.low, pair.high], 2)))
   "\{\"type\":\"start\",\"update\":\"{update}\",\"attempts\":{model.attempts},"
     + @garage_member(model)
     + "\"options\":{json.encode(catalog)},\"forbidden\":[{forbidden.join(",")}]}"
@@ -620,7 +620,7 @@ fn check_report(lines: [Text], model: Model, names: Names) {
   model.check_gaps(lines[tests..tests + gaps].map(line => {
     [low, high] = names.read(line, "pair") else panic("a gap should name two options")
     (
-      (low, high),
+      Pair { low, high },
       Reason.from_name(json.parse(line).at("reason").text()) else panic("no such reason"),
     )
   }))

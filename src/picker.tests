@@ -15,7 +15,7 @@ test "once the reserve is spent, hard pairs are set aside as undecided" {
 test "a pick stays quick when the most promising cars have all been refused" {
   sizes: List<Int> = each(List.filled(17, 2), List.filled(11, 3), [2, 2, 2, 30, 30, 30])
   world = World { sizes, forbidden: [] }
-  cars = world.cars().map(car => car.map(number => Option(number)))
+  cars = world.cars()
   var ledger = Ledger(world.plan())
   var picker = Picker(ledger.plan)
 

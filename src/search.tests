@@ -1,7 +1,7 @@
 import random
 import ./helpers { pigeonhole_plan, plan_of }
-import ./plan { Plan, pairs_in }
-import ./worlds { World, has_both, random_options, random_world }
+import ./plan { Plan }
+import ./worlds { World, check_outcome, has_both, random_options, random_world }
 
 fn find(plan: Plan, pair: Pair, max_dead_ends: Int) -> Outcome {
   var budget = max_dead_ends
@@ -14,25 +14,12 @@ test "a car is found exactly when one exists that wasn't refused" (seed: u64) {
   share = rng.float()
   refused = world.cars().filter(_ => rng.chance(share))
   left = world.cars().filter(car => not refused.has(car))
-  refused_set = Set.of(refused.map(car => car.map(number => Option(number))))
 
   space = Space(world.plan())
-  for (a, b) in world.pairs() {
+  for pair in world.pairs() {
     var budget = 1000
-    match find_car(
-      space,
-      Pair(Option(a), Option(b)),
-      refused_set,
-      edit budget,
-      (_, _) => rng.float(),
-    ) {
-      :found(car) => {
-        numbers = car.map(option => Int(option))
-        expect left.has(numbers) and has_both(numbers, (a, b))
-      }
-      :no_car => expect not left.any(car => has_both(car, (a, b)))
-      :undecided => panic("a small world needs few dead ends")
-    }
+    outcome = find_car(space, pair, Set.of(refused), edit budget, (_, _) => rng.float())
+    check_outcome(outcome, pair, left)
   }
 }
 
@@ -58,8 +45,9 @@ fn random_tangle(edit rng: random.Rng) -> World {
   sizes = List.filled_by(rng.between(4, 5), _ => rng.between(3, 5))
   tight_share = min(0.7 + rng.float() * 0.4, 1.0)
   other_share = rng.float() * 0.2
-  forbidden = World { sizes, forbidden: [] }.pairs().filter(((a, b)) => {
-    rng.chance(if a < sizes[0] and b < sizes[0] + sizes[1] { tight_share } else { other_share })
+  forbidden = World { sizes, forbidden: [] }.pairs().filter(pair => {
+    is_tight = pair.low < sizes[0] and pair.high < sizes[0] + sizes[1]
+    rng.chance(if is_tight { tight_share } else { other_share })
   })
 
   World { sizes, forbidden }
@@ -71,12 +59,12 @@ test "categories that no pairing mentions don't make a small tangle hard" (seed:
   cars = world.cars()
 
   unrelated = List.filled_by(59, _ => rng.between(2, 3))
-  space = Space(plan_of(world.sizes + unrelated, world.forbidden))
-  for (a, b) in world.pairs() {
+  space = Space(World { ..world, sizes: world.sizes + unrelated }.plan())
+  for pair in world.pairs() {
     var budget = 100  // what a search gets once the call's reserve is spent
-    outcome = find_car(space, Pair(Option(a), Option(b)), Set(), edit budget, (_, _) => rng.float())
+    outcome = find_car(space, pair, Set(), edit budget, (_, _) => rng.float())
     expect outcome is not :undecided
-    expect (outcome is :found(_)) == cars.any(car => has_both(car, (a, b)))
+    expect (outcome is :found(_)) == cars.any(car => has_both(car, pair))
   }
 }
 
@@ -93,13 +81,9 @@ test "a search among some of the options finds a car exactly when they make one"
   cars = world.cars().filter(car => car.all(option => among.has(option)))
 
   space = Space(world.plan())
-  for (a, b) in world.pairs() {
+  for pair in world.pairs() {
     var budget = 1000
-    pair = Pair(Option(a), Option(b))
-    match find_car(space, pair, Set(), edit budget, (_, _) => rng.float(), among: among) {
-      :found(car) => expect cars.has(car.map(option => Int(option))) and pairs_in(car).has(pair)
-      :no_car => expect not cars.any(car => has_both(car, (a, b)))
-      :undecided => panic("a small world needs few dead ends")
-    }
+    outcome = find_car(space, pair, Set(), edit budget, (_, _) => rng.float(), among: among)
+    check_outcome(outcome, pair, cars)
   }
 }
