@@ -8,6 +8,10 @@ import server/scenarios { checkpoint, close, send_sigterm, wait, write_bytes }
 import ./model { Model }
 import ./plan { Option, Pair }
 import ./reasons { Reason }
+import ./scenes/messages {
+  Lists, Named, Start, accept, entry, free_start, named, refuse, small_start, software_start, stop,
+  withdraw,
+}
 import ./worlds { World, random_vehicles, random_world }
 
 fn with_server(scenario: fn()) {
@@ -33,23 +37,9 @@ fn fatal_error(lines: [Text]) -> Text {
   json.parse(lines[0]).at("code").text()
 }
 
-// A plan with three permitted cars, each of which is the only one to cover its pair.
-fn small_start(update: Str = "ota-1") -> Text {
-  `{"type":"start","update":"`
-    + update
-    + `","options":{"engine":["ev","v8"],"region":["EU","US"]},`
-    + `"forbidden":[{"engine":"v8","region":"EU"}]}`
-}
-
-fn accept(id: Int) -> Text { "\{\"type\":\"accept\",\"id\":{id}}" }
-
-fn refuse(id: Int) -> Text { "\{\"type\":\"refuse\",\"id\":{id}}" }
-
-fn withdraw(id: Int) -> Text { "\{\"type\":\"withdraw\",\"id\":{id}}" }
-
 test "a whole call, with one refusal" with scenarios {
   with_server(() => {
-    expect send("a", small_start()) == [
+    expect send("a", small_start().line()) == [
       `{"type":"started","update":"ota-1","total":3}`,
       `{"type":"ask","id":1,"car":{"engine":"ev","region":"US"},"covered":0}`,
     ]
@@ -81,15 +71,15 @@ test "a bad answer changes nothing, and the question stands" with scenarios {
     accept(3),
     withdraw(2),
     `{"type":"accept"}`,
-    `{"type":"refuse","id":2,"lacking":{"engine":"steam"}}`,
-    `{"type":"refuse","id":2,"lacking":{"engine":"ev"}}`,
+    refuse(2, lacking: named("steam")),
+    refuse(2, lacking: named("ev")),
     `{"type":"refuse","id":2,"lacking":{"engine":"v8","engine":"v8"}}`,
     `{"type":"refuse","id":2,"type":"accept"}`,
     `{"type":"accept","id":2,"lacking":{"engine":"v8"}}`,
-    small_start(),
+    small_start().line(),
   )
   with_server(() => {
-    _ = send("a", small_start())
+    _ = send("a", small_start().line())
     expect field(send("a", refuse(1)), "car") == `{"engine":"v8","region":"US"}`
     expect field(send("a", line), "code") == `"invalid"`
     expect field(send("a", accept(2)), "covered") == "1"
@@ -98,8 +88,8 @@ test "a bad answer changes nothing, and the question stands" with scenarios {
 
 test "one refusal can rule out an option" with scenarios {
   with_server(() => {
-    _ = send("a", small_start())
-    expect send("a", `{"type":"refuse","id":1,"lacking":{"engine":"ev"}}`)
+    _ = send("a", small_start().line())
+    expect send("a", refuse(1, lacking: named("ev")))
       == [`{"type":"ask","id":2,"car":{"engine":"v8","region":"US"},"covered":0}`]
     expect send("a", accept(2))[1..3] == [
       `{"type":"gap","pair":{"engine":"ev","region":"EU"},"reason":"unavailable"}`,
@@ -111,27 +101,15 @@ test "one refusal can rule out an option" with scenarios {
 test "the caller chooses when to give up on a pair, and a call that's stopped says so"
     with scenarios {
   with_server(() => {
-    _ = send("a", small_start().replace(`"update"`, `"attempts":1,"update"`))
-    lines = send("a", "{refuse(1)}\n\{\"type\":\"stop\"}")
+    _ = send("a", Start { ..small_start(), attempts: 1 }.line())
+    lines = send_all([refuse(1), stop()])
     expect lines.has(`{"type":"gap","pair":{"engine":"ev","region":"US"},"reason":"given_up"}`)
   })
 }
 
 // Runs a call that forbids nothing, refusing just the cars with both ev and EU. Returns every line.
 fn refuse_ev_in_eu(versions: Int, attempts: Int) -> List<Text> {
-  var options = Map<Text, List<Text>>()
-  options["engine"] = ["ev", "v8"]
-  options["region"] = ["EU", "US"]
-  if versions > 0 {
-    options["software"] = List.filled_by(versions, i => "s{i + 1}")
-  }
-
-  var lines = send(
-    "a",
-    "\{\"type\":\"start\",\"update\":\"ota-1\",\"attempts\":{attempts},"
-      + "\"options\":{json.encode(options)}}",
-  )
-
+  var lines = send("a", Start { ..free_start(versions), attempts }.line())
   while of_type(lines.last_items(1), "ask") is [question] {
     id = json.parse(question).at("id").int()
     is_refused = option_names(question, "car")[..2] == ["ev", "EU"]
@@ -171,9 +149,9 @@ test "a pair is only given up while it has a car left" with scenarios {
 
 test "a caller who stops early gets the report so far" with scenarios {
   with_server(() => {
-    _ = send("a", small_start())
+    _ = send("a", small_start().line())
     _ = send("a", accept(1))
-    expect send("a", `{"type":"stop"}`) == [
+    expect send("a", stop()) == [
       `{"type":"test","car":{"engine":"ev","region":"US"}}`,
       `{"type":"gap","pair":{"engine":"ev","region":"EU"},"reason":"untried"}`,
       `{"type":"gap","pair":{"engine":"v8","region":"US"},"reason":"untried"}`,
@@ -185,7 +163,8 @@ test "a caller who stops early gets the report so far" with scenarios {
 
 test "of several calls that start at once for one update, just one runs" with scenarios {
   with_server(() => {
-    replies = simulate(only: [], () => tasks.map_index(3, i => send("client-{i}", small_start())))
+    replies =
+      simulate(only: [], () => tasks.map_index(3, i => send("client-{i}", small_start().line())))
     turned_away = replies.filter(lines => lines.has("(closed)"))
     expect turned_away.map(lines => fatal_error(lines)) == ["busy", "busy"]
   })
@@ -193,17 +172,17 @@ test "of several calls that start at once for one update, just one runs" with sc
 
 test "an update stays held when other callers are turned away or finish" with scenarios {
   with_server(() => {
-    _ = send("a", small_start())
-    expect fatal_error(send("b", small_start())) == "busy"
+    _ = send("a", small_start().line())
+    expect fatal_error(send("b", small_start().line())) == "busy"
     _ = refuse_one("ota-2", 1)
-    expect fatal_error(send("c", small_start())) == "busy"
+    expect fatal_error(send("c", small_start().line())) == "busy"
     expect field(send("a", accept(1)), "covered") == "1"
   })
 }
 
 // Runs a call to its end, refusing one question, and returns the last lines.
 fn refuse_one(update: Str, refused: Int) -> List<Text> {
-  var lines = send(update, small_start(update))
+  var lines = send(update, small_start(update).line())
   for id in 1..=3 {
     lines = send(update, if id == refused { refuse(id) } else { accept(id) })
   }
@@ -237,16 +216,17 @@ fn serve_two_calls() -> u8 {
 
 test "a full server turns a newcomer away, and keeps the calls that it has" with scenarios {
   scenarios.run(serve_two_calls, () => {
-    _ = send("a", small_start("ota-1"))
-    _ = send("b", small_start("ota-2"))
+    _ = send("a", small_start("ota-1").line())
+    _ = send("b", small_start("ota-2").line())
     wait(10m)
-    expect fatal_error(send("c", small_start("ota-3"))) == "full"
+    expect fatal_error(send("c", small_start("ota-3").line())) == "full"
     expect field(send("a", accept(1)), "covered") == "1"
     expect field(send("b", accept(1)), "covered") == "1"
 
     close("a")
     wait(5s)
-    expect send("d", small_start("ota-3"))[0] == `{"type":"started","update":"ota-3","total":3}`
+    expect send("d", small_start("ota-3").line())[0]
+      == `{"type":"started","update":"ota-3","total":3}`
   })
 }
 
@@ -258,18 +238,18 @@ test "an update is free again however its call ends" with scenarios {
     match ending {
       :finished => _ = refuse_one("ota-1", 1)
       :dropped => {
-        _ = send("a", small_start())
+        _ = send("a", small_start().line())
         close("a")
         wait(1s)
       }
       :timed_out => {
-        _ = send("a", small_start())
+        _ = send("a", small_start().line())
         wait(16m)
       }
-      :bad_plan => _ = send("a", small_start().replace(`"US"`, `"EU"`))
+      :bad_plan => _ = send("a", small_start().line().replace(`"US"`, `"EU"`))
     }
 
-    expect send("b", small_start())[0] == `{"type":"started","update":"ota-1","total":3}`
+    expect send("b", small_start().line())[0] == `{"type":"started","update":"ota-1","total":3}`
   })
 }
 
@@ -277,7 +257,7 @@ test "a caller has a minute to start" with scenarios {
   with_server(() => {
     expect receive("a") == [] and receive("b") == []
     wait(55s)
-    expect send("a", small_start())[0] == `{"type":"started","update":"ota-1","total":3}`
+    expect send("a", small_start().line())[0] == `{"type":"started","update":"ota-1","total":3}`
     wait(5s)
     expect fatal_error(receive("b")) == "timed_out"
   })
@@ -285,7 +265,7 @@ test "a caller has a minute to start" with scenarios {
 
 test "a caller has 15 minutes for each answer" with scenarios {
   with_server(() => {
-    _ = send("a", small_start())
+    _ = send("a", small_start().line())
     wait(14m)
     expect field(send("a", accept(1)), "id") == "2"
     wait(15m)
@@ -295,7 +275,7 @@ test "a caller has 15 minutes for each answer" with scenarios {
 
 test "the time limits count silence, so anything that arrives restarts them" with scenarios {
   with_server(() => {
-    for part in small_start().split(':') {
+    for part in small_start().line().split(':') {
       _ = exchange("a", if part.ends_with("]}") { "{part}\n" } else { "{part}:" })
       wait(50s)
     }
@@ -310,18 +290,19 @@ test "the time limits count silence, so anything that arrives restarts them" wit
 // Starts a call whose report, at the default size, is more than the network holds unread. Unlike
 // `send`, this leaves the reading to the test.
 fn start_long_call(update: Str, size: Int = 30) -> listener.Connection {
-  names = json.encode(List.filled_by(size, i => i.zero_pad(100)))
+  names = List.filled_by(size, i => i.zero_pad(100))
+  var options = Lists()
+  options["a"] = names
+  options["b"] = names
   var connection = listener.wrap_outgoing(net.connect("127.0.0.1", 8090).into_id(), 1s)
-  connection.send(
-    "\{\"type\":\"start\",\"update\":\"{update}\",\"options\":\{\"a\":{names},\"b\":{names}}}\n"
-  )
+  connection.send(Start { update, options }.line() + "\n")
   connection
 }
 
 test "a caller who is slow to read a long report still gets it" with scenarios {
   with_server(() => {
     var connection = start_long_call("ota-1")
-    connection.send("\{\"type\":\"stop\"}\n")
+    connection.send(stop() + "\n")
     wait(2m)
     lines = List.filled_by(903, _ => connection.read_line(1000).utf8_lossy())
     expect field(lines[902..], "gaps") == "900"
@@ -342,7 +323,7 @@ fn replies_with_pause(update: Str, before: Int, pause: Duration) -> List<Text> {
     if message.at("type").text() == "done" { return lines }
     if message.at("type").text() == "ask" {
       id = message.at("id").int()
-      answer = if id <= 3 { accept(id) } else { `{"type":"stop"}` }
+      answer = if id <= 3 { accept(id) } else { stop() }
       connection.send("{answer}\n")
     }
   }
@@ -364,7 +345,7 @@ test "a pause of under 15 minutes changes nothing, wherever it comes" (pause: Pa
 fn stop_long_call(update: Str, size: Int = 30) -> listener.Connection {
   var connection = start_long_call(update, size)
   for _ in 0..2 { _ = connection.read_line(1000) }
-  connection.send("\{\"type\":\"stop\"}\n")
+  connection.send(stop() + "\n")
   connection
 }
 
@@ -378,12 +359,12 @@ fn read_lines(edit connection: listener.Connection, count: Int = 1000) -> List<T
   lines
 }
 
-table LateInput | text: Str                           | times: Int {
-  blank_line    | "\n"                                | 1
-  repeated_stop | "\{\"type\":\"stop\"}\n"            | 1
-  late_accept   | "\{\"type\":\"accept\",\"id\":1}\n" | 1
-  part_of_line  | "\{"                                | 1
-  flood         | "too long "                         | 200_000
+table LateInput | text: Text       | times: Int {
+  blank_line    | "\n"             | 1
+  repeated_stop | stop() + "\n"    | 1
+  late_accept   | accept(1) + "\n" | 1
+  part_of_line  | "\{"             | 1
+  flood         | "too long "      | 200_000
 }
 
 // After each pause, the caller sends something, and then reads some lines.
@@ -431,9 +412,9 @@ test "a report that's left unread keeps its place in the server for 15 minutes" 
   scenarios.run(serve_two_calls, () => {
     _ = List.filled_by(2, i => stop_long_call("unread-{i}"))
     wait(14m)
-    expect fatal_error(send("a", small_start())) == "full"
+    expect fatal_error(send("a", small_start().line())) == "full"
     wait(2m)
-    expect send("b", small_start())[0] == `{"type":"started","update":"ota-1","total":3}`
+    expect send("b", small_start().line())[0] == `{"type":"started","update":"ota-1","total":3}`
   })
 }
 
@@ -448,7 +429,7 @@ test "callers who have read their reports and stay connected don't fill the serv
 
 test "a shutdown doesn't wait for an answer" with scenarios {
   with_server(() => {
-    _ = send("a", small_start())
+    _ = send("a", small_start().line())
     since = checkpoint()
     send_sigterm()
     expect fatal_error(receive("a")) == "shutting_down"
@@ -461,15 +442,15 @@ test "a bad first line gets an error, and closes the connection" with scenarios 
     "hello",
     "",
     accept(1),
-    small_start(update: ""),
-    small_start().replace(`"update"`, `"attempts":0,"update"`),
-    small_start().replace("forbidden", "forbiden"),
-    small_start().replace(`"region":[`, `"engine":[`),
-    small_start().replace(`"region":"EU"`, `"region":"Mars"`),
-    small_start().replace(`"ev"`, "\"{"e".repeat(101)}\""),
+    small_start(update: "").line(),
+    Start { ..small_start(), attempts: 0 }.line(),
+    small_start().line().replace("forbidden", "forbiden"),
+    small_start().line().replace(`"region":[`, `"engine":[`),
+    small_start().forbidding(["v8/Mars"]).line(),
+    small_start().line().replace(`"ev"`, "\"{"e".repeat(101)}\""),
     // If a repeated field replaced the first, each of these would lose a forbidden pairing.
-    small_start().replace(`}]}`, `}],"forbidden":[]}`),
-    small_start().replace(`"region":"EU"`, `"region":"EU","region":"US"`),
+    small_start().line_with("forbidden", "[]"),
+    small_start().line().replace(`"region":"EU"`, `"region":"EU","region":"US"`),
   )
   with_server(() => { expect fatal_error(send("a", line)) == "invalid" })
 }
@@ -519,7 +500,7 @@ fn Names.new(world: World, edit rng: random.Rng) -> Names {
   Names { options }
 }
 
-fn Names.write(self, options: [Option]) -> Text { json.encode(Map.of(options, at => @options[at])) }
+fn Names.name(self, options: [Option]) -> Named { Map.of(options, at => @options[at]) }
 
 fn Names.read(self, line: Str, member: Str) -> List<Option> {
   json.parse(line).at(member).decode<Map<Text, Text>>().map((category, name) => {
@@ -527,41 +508,36 @@ fn Names.read(self, line: Str, member: Str) -> List<Option> {
   })
 }
 
-fn by_category(options: [(Text, Text)]) -> Map<Text, List<Text>> {
-  var lists = Map<Text, List<Text>>()
+fn by_category(options: [(Text, Text)]) -> Lists {
+  var lists = Lists()
   for (category, name) in options { lists.get_or_insert(category, []).push(name) }
   lists
 }
 
-fn Names.garage_member(self, model: Model) -> Text {
-  vehicles = model.garage else return ""
-  var garage = Map<Text, Map<Text, List<Text>>>()
+fn Names.garage(self, vehicles: [List<Option>]) -> Map<Text, Lists> {
+  var garage = Map<Text, Lists>()
   for at, vehicle in vehicles {
     garage[vehicle_name(at)] = by_category(vehicle.map(option => @options[option]))
   }
 
-  "\"garage\":{json.encode(garage)},"
+  garage
 }
 
 // Each car gives its categories in a random order.
 fn Names.random_entries(self, edit model: Model, edit rng: random.Rng) -> List<Text> {
   model.bring_random_cars(edit rng).map(((car, vehicle)) => {
-    member = if model.garage is none {
-      ""
-    } else {
-      ",\"vehicle\":{json.quote(vehicle_name(vehicle))}"
-    }
-
-    "\{\"car\":{@write(rng.sample(car, car.size))}{member}}"
+    entry(@name(rng.sample(car, car.size)), model.garage.map(_ => vehicle_name(vehicle)))
   })
 }
 
-fn Names.start(self, update: Str, model: Model, edit rng: random.Rng) -> Text {
-  catalog = by_category(@options)
-  forbidden = model.world.forbidden.map(pair => @write(rng.sample([pair.low, pair.high], 2)))
-  "\{\"type\":\"start\",\"update\":\"{update}\",\"attempts\":{model.attempts},"
-    + @garage_member(model)
-    + "\"options\":{json.encode(catalog)},\"forbidden\":[{forbidden.join(",")}]}"
+fn Names.start(self, update: Str, model: Model, edit rng: random.Rng) -> Start {
+  Start {
+    update,
+    options: by_category(@options),
+    attempts: model.attempts,
+    garage: model.garage.map(vehicles => @garage(vehicles)),
+    forbidden: model.world.forbidden.map(pair => @name(rng.sample([pair.low, pair.high], 2))),
+  }
 }
 
 // Runs a call with random answers, and checks every line against the model.
@@ -577,11 +553,11 @@ fn check_random_call(update: Str, seed: u64, has_garage: Bool = false, brings_ca
   names = Names(model.world, edit rng)
   var start = names.start(update, model, edit rng)
   if brings_cars {
-    start = bringing(start, names.random_entries(edit model, edit rng))
+    start = start.bringing(names.random_entries(edit model, edit rng))
   }
 
   brought = model.accepted.size
-  opening = send(update, start)
+  opening = send(update, start.line())
   total = json.parse(opening[0]).at("total").int()
 
   var lines = copy opening[1..]
@@ -604,7 +580,7 @@ fn check_random_call(update: Str, seed: u64, has_garage: Bool = false, brings_ca
       lacking = rng.sample(car, if rng.chance(0.3) { rng.between(1, 2) } else { 0 })
       model.refused.push(car)
       if not lacking.is_empty() { model.lacking.push(lacking) }
-      lines = send(update, refuse(id).replace("}", ",\"lacking\":{names.write(lacking)}}"))
+      lines = send(update, refuse(id, names.name(lacking)))
     }
   }
 
@@ -664,25 +640,6 @@ test "calls that carry on, side by side, each agree with the model" (seeds: [u64
   })
 }
 
-// A plan with 11 pairs. Each vehicle is written as "A=ev/EU/s1", where "any" leaves a category out.
-fn garage_start(vehicles: [Str]) -> Text {
-  members = vehicles.map(vehicle => {
-    [name, setup] = vehicle.split('=').list() else panic("a vehicle needs a name")
-    var lists = Map<Text, List<Text>>()
-    for at, option in setup.split('/').list() {
-      if option != "any" { lists[["engine", "region", "software"][at]] = [option] }
-    }
-
-    "\"{name}\":{json.encode(lists)}"
-  })
-
-  `{"type":"start","update":"ota-1",`
-    + `"options":{"engine":["ev","v8"],"region":["EU","US"],"software":["s1","s2"]},`
-    + `"forbidden":[{"engine":"v8","region":"EU"}],"garage":{`
-    + members.join(",")
-    + "}}"
-}
-
 fn option_names(line: Str, member: Str) -> List<Text> {
   json.parse(line).at(member).decode<Map<Text, Text>>().values()
 }
@@ -691,7 +648,7 @@ fn of_type(lines: [Text], kind: Str) -> List<Text> {
   lines.filter(line => line.starts_with("\{\"type\":\"{kind}\""))
 }
 
-// The questions or the tests, in the form that `garage_start` takes.
+// The questions or the tests, in the form that `with_garage` takes.
 fn setups(lines: [Text], kind: Str) -> List<Text> {
   of_type(lines, kind).map(line => {
     "{json.parse(line).at("vehicle").text()}={option_names(line, "car").join("/")}"
@@ -711,11 +668,14 @@ fn tally(lines: [Text]) -> List<Int> {
   ["tests", "vehicles", "refused", "covered", "gaps"].map(name => done.at(name).int())
 }
 
+// A start for the plan with software versions, and these vehicles.
+fn garage_line(vehicles: [Str]) -> Text { software_start().with_garage(vehicles).line() }
+
 fn send_all(lines: [Text]) -> List<Text> { send("a", lines.join("\n")) }
 
 test "fixed vehicles are each asked for, and what they lack is not in the garage" with scenarios {
   with_server(() => {
-    lines = send_all([garage_start(["A=ev/EU/s1", "B=v8/US/s2"]), accept(1), accept(2)])
+    lines = send_all([garage_line(["A=ev/EU/s1", "B=v8/US/s2"]), accept(1), accept(2)])
     expect lines[0] == `{"type":"started","update":"ota-1","total":11}`
     expect setups(lines, "ask").sorted() == ["A=ev/EU/s1", "B=v8/US/s2"]
     expect setups(lines, "test") == setups(lines, "ask") and tally(lines) == [2, 2, 0, 6, 5]
@@ -725,7 +685,7 @@ test "fixed vehicles are each asked for, and what they lack is not in the garage
 
 test "one vehicle serves in many tests, and one that's forbidden in none" with scenarios {
   with_server(() => {
-    lines = send_all([garage_start(["C=v8/EU/any", "A=ev/EU/any"]), accept(1), accept(2)])
+    lines = send_all([garage_line(["C=v8/EU/any", "A=ev/EU/any"]), accept(1), accept(2)])
     expect setups(lines, "ask").sorted() == ["A=ev/EU/s1", "A=ev/EU/s2"]
     expect tally(lines) == [2, 1, 0, 5, 6]
     expect gaps_for(lines, "not_in_garage")
@@ -735,8 +695,8 @@ test "one vehicle serves in many tests, and one that's forbidden in none" with s
 
 test "a withdrawn vehicle's car is asked for in another, and uses no attempt" with scenarios {
   with_server(() => {
-    start = garage_start(["A=ev/EU/s1", "B=ev/EU/s1"]).replace(`"update"`, `"attempts":1,"update"`)
-    lines = send_all([start, withdraw(1), accept(2)])
+    start = Start { ..software_start(), attempts: 1 }.with_garage(["A=ev/EU/s1", "B=ev/EU/s1"])
+    lines = send_all([start.line(), withdraw(1), accept(2)])
     expect setups(lines, "ask") == ["A=ev/EU/s1", "B=ev/EU/s1"]
     expect setups(lines, "test") == ["B=ev/EU/s1"] and tally(lines) == [1, 1, 0, 3, 8]
     expect gaps_for(lines, "not_in_garage").size == 8
@@ -745,7 +705,7 @@ test "a withdrawn vehicle's car is asked for in another, and uses no attempt" wi
 
 test "a refused car isn't asked for in another vehicle" with scenarios {
   with_server(() => {
-    lines = send_all([garage_start(["A=ev/EU/s1", "B=ev/EU/s1"]), refuse(1)])
+    lines = send_all([garage_line(["A=ev/EU/s1", "B=ev/EU/s1"]), refuse(1)])
     expect setups(lines, "ask") == ["A=ev/EU/s1"] and tally(lines) == [0, 0, 1, 0, 11]
     expect gaps_for(lines, "unavailable") == ["ev+EU", "ev+s1", "EU+s1"]
     expect gaps_for(lines, "not_in_garage").size == 8
@@ -754,7 +714,7 @@ test "a refused car isn't asked for in another vehicle" with scenarios {
 
 test "a test stands when its vehicle is withdrawn" with scenarios {
   with_server(() => {
-    lines = send_all([garage_start(["A=ev/EU/any"]), accept(1), withdraw(2)])
+    lines = send_all([garage_line(["A=ev/EU/any"]), accept(1), withdraw(2)])
     expect setups(lines, "ask") == ["A=ev/EU/s1", "A=ev/EU/s2"]
     expect setups(lines, "test") == ["A=ev/EU/s1"] and tally(lines) == [1, 1, 0, 3, 8]
     expect gaps_for(lines, "unavailable") == ["ev+s2", "EU+s2"]
@@ -764,7 +724,7 @@ test "a test stands when its vehicle is withdrawn" with scenarios {
 
 test "an empty garage gets no questions, and no impossible pair to shop for" with scenarios {
   with_server(() => {
-    lines = send("a", garage_start([]).replace("}]", `},{"engine":"v8","region":"US"}]`))
+    lines = send("a", software_start().forbidding(["v8/EU", "v8/US"]).with_garage([]).line())
     expect lines[0] == `{"type":"started","update":"ota-1","total":10}`
     expect setups(lines, "ask") == [] and tally(lines) == [0, 0, 0, 0, 10]
     expect gaps_for(lines, "impossible") == ["v8+s1", "v8+s2"]
@@ -787,7 +747,7 @@ test "a bad vehicle makes the start invalid, and the error names it" with scenar
     "\{},\"{name}\":\{}",
   )
   with_server(() => {
-    lines = send("a", garage_start(["B=any", "C=any"]).replace(`"C":{}`, "\"{name}\":{rest}"))
+    lines = send("a", software_start().line_with("garage", "\{\"B\":\{},\"{name}\":{rest}}"))
     expect fatal_error(lines) == "invalid"
     expect json.parse(lines[0]).at("message").text().contains(name)
   })
@@ -795,10 +755,10 @@ test "a bad vehicle makes the start invalid, and the error names it" with scenar
 
 test "a garage has to be an object, with names of 1 to 100 bytes" with scenarios {
   line = each(
-    garage_start([]).replace("\{}", "null"),
-    garage_start([]).replace("\{}", "[]"),
-    garage_start(["=any"]),
-    garage_start(["{"A".repeat(101)}=any"]),
+    software_start().line_with("garage", "null"),
+    software_start().line_with("garage", "[]"),
+    garage_line(["=any"]),
+    garage_line(["{"A".repeat(101)}=any"]),
   )
   with_server(() => { expect fatal_error(send("a", line)) == "invalid" })
 }
@@ -806,7 +766,7 @@ test "a garage has to be an object, with names of 1 to 100 bytes" with scenarios
 test "a withdrawal with the wrong id changes nothing" with scenarios {
   line = each(withdraw(1), withdraw(3), `{"type":"withdraw"}`)
   with_server(() => {
-    _ = send_all([garage_start(["A=ev/EU/s1", "B=ev/EU/s1"]), withdraw(1)])
+    _ = send_all([garage_line(["A=ev/EU/s1", "B=ev/EU/s1"]), withdraw(1)])
     expect field(send("a", line), "code") == `"invalid"`
     expect setups(send("a", accept(2)), "test") == ["B=ev/EU/s1"]
   })
@@ -814,37 +774,16 @@ test "a withdrawal with the wrong id changes nothing" with scenarios {
 
 test "a call without a garage knows nothing of vehicles or withdrawals" with scenarios {
   with_server(() => {
-    lines = send_all([small_start(), withdraw(1), accept(1), accept(2), accept(3)])
+    lines = send_all([small_start().line(), withdraw(1), accept(1), accept(2), accept(3)])
     expect lines[2]
       == `{"type":"error","code":"invalid","message":"\"type\": must be start, accept, refuse or stop"}`
     expect of_type(lines, "test").size == 3 and not lines.any(line => line.contains("vehicle"))
   })
 }
 
-// The plan of `garage_start`, with no garage.
-fn plain_start() -> Text { garage_start([]).replace(`,"garage":{}`, "") }
+fn two_vehicle_start() -> Start { software_start().with_garage(["A=ev/EU/s1", "B=ev/EU/any"]) }
 
-fn two_vehicle_start() -> Text { garage_start(["A=ev/EU/s1", "B=ev/EU/any"]) }
-
-fn with_tested(start: Str, tested: Str) -> Text {
-  start.replace(`"update"`, "\"tested\":{tested},\"update\"")
-}
-
-fn bringing(start: Str, entries: [Text]) -> Text { with_tested(start, "[{entries.join(",")}]") }
-
-// An entry for a car such as "ev/EU/s1". Any fourth option is a color.
-fn entry(car: Str, vehicle: Str? = none) -> Text {
-  var named = Map<Text, Text>()
-  for at, option in car.split('/').list() {
-    named[["engine", "region", "software", "color"][at]] = option
-  }
-
-  var members = json.object().put("car", named)
-  if vehicle is some(name) { members = members.put("vehicle", Text(name)) }
-  members.finish()
-}
-
-// The cars of the questions or the tests, in the form that `entry` takes.
+// The cars of the questions or the tests, in the form that `named` takes.
 fn cars(lines: [Text], kind: Str) -> List<Text> {
   of_type(lines, kind).map(line => option_names(line, "car").join("/"))
 }
@@ -853,11 +792,11 @@ const four_cars: List<Text> = ["ev/EU/s1", "ev/EU/s2", "v8/US/s1", "v8/US/s2"]
 
 test "a car that's brought is covered before question 1, and is in the report" with scenarios {
   with_server(() => {
-    opening = send("a", bringing(plain_start(), [entry("ev/EU/s1")]))
+    opening = send("a", software_start().bringing([entry(named("ev/EU/s1"))]).line())
     expect opening[0] == `{"type":"started","update":"ota-1","total":11}`
     expect field(opening[1..], "id") == "1" and field(opening[1..], "covered") == "3"
 
-    lines = send("a", `{"type":"stop"}`)
+    lines = send("a", stop())
     expect cars(lines, "test") == ["ev/EU/s1"] and gaps_for(lines, "untried").size == 8
     expect lines[9]
       == `{"type":"done","ending":"stopped","tests":1,"refused":0,"covered":3,"gaps":8,"total":11}`
@@ -866,7 +805,8 @@ test "a car that's brought is covered before question 1, and is in the report" w
 
 test "only what the brought cars lack is asked for, and they come first" with scenarios {
   with_server(() => {
-    question = send("a", bringing(plain_start(), four_cars.map(car => entry(car))))[1..]
+    question =
+      send("a", software_start().bringing(four_cars.map(car => entry(named(car)))).line())[1..]
     expect field(question, "id") == "1" and field(question, "covered") == "10"
     expect cars(question, "ask")[0].starts_with("ev/US/")
 
@@ -879,9 +819,9 @@ test "only what the brought cars lack is asked for, and they come first" with sc
 
 test "cars that cover everything get the report at once, in the plan's order" with scenarios {
   with_server(() => {
-    var entries = four_cars.map(car => entry(car)) + [entry("ev/US/s1")]
+    var entries = four_cars.map(car => entry(named(car))) + [entry(named("ev/US/s1"))]
     entries[0] = `{"car":{"software":"s1","region":"EU","engine":"ev"}}`
-    expect send("a", bringing(plain_start(), entries)) == [
+    expect send("a", software_start().bringing(entries).line()) == [
       `{"type":"started","update":"ota-1","total":11}`,
       `{"type":"test","car":{"engine":"ev","region":"EU","software":"s1"}}`,
       `{"type":"test","car":{"engine":"ev","region":"EU","software":"s2"}}`,
@@ -896,7 +836,8 @@ test "cars that cover everything get the report at once, in the plan's order" wi
 
 test "a brought car's vehicle is already in a test" with scenarios {
   with_server(() => {
-    lines = send_all([bringing(two_vehicle_start(), [entry("ev/EU/s2", "B")]), accept(1)])
+    lines =
+      send_all([two_vehicle_start().bringing([entry(named("ev/EU/s2"), "B")]).line(), accept(1)])
     expect setups(lines, "ask") == ["B=ev/EU/s1"] and tally(lines) == [2, 1, 0, 5, 6]
     expect gaps_for(lines, "not_in_garage").size == 6
   })
@@ -904,7 +845,7 @@ test "a brought car's vehicle is already in a test" with scenarios {
 
 test "a brought car stands when its vehicle is withdrawn" with scenarios {
   with_server(() => {
-    start = bringing(two_vehicle_start(), [entry("ev/EU/s2", "B")])
+    start = two_vehicle_start().bringing([entry(named("ev/EU/s2"), "B")]).line()
     lines = send_all([start, withdraw(1), accept(2)])
     expect setups(lines, "ask") == ["B=ev/EU/s1", "A=ev/EU/s1"]
     expect setups(lines, "test") == ["B=ev/EU/s2", "A=ev/EU/s1"] and tally(lines) == [2, 2, 0, 5, 6]
@@ -913,8 +854,12 @@ test "a brought car stands when its vehicle is withdrawn" with scenarios {
 
 test "a brought car that covers nothing new is left out, and so is its vehicle" with scenarios {
   with_server(() => {
-    entries = [entry("ev/EU/s1", "B"), entry("ev/EU/s1", "A"), entry("ev/EU/s2", "B")]
-    lines = send("a", bringing(two_vehicle_start(), entries))
+    entries = [
+      entry(named("ev/EU/s1"), "B"),
+      entry(named("ev/EU/s1"), "A"),
+      entry(named("ev/EU/s2"), "B"),
+    ]
+    lines = send("a", two_vehicle_start().bringing(entries).line())
     expect setups(lines, "test") == ["B=ev/EU/s1", "B=ev/EU/s2"] and tally(lines) == [2, 1, 0, 5, 6]
   })
 }
@@ -928,66 +873,69 @@ fn place_of_fault(start: Str) -> Text {
 
 test "a bad entry makes the start invalid, and the error points to the first" with scenarios {
   bad = each(
-    entry("ev/EU"),
-    entry("v6/US/s2"),
-    entry("v8/US/s2/red"),
-    entry("v8/EU/s2"),
-    entry("v8/US/s2", "A"),
-    entry("ev/EU/s1", "A"),  // This one would also cover nothing new.
-    entry("/US/s2"),
-    entry("{"v".repeat(101)}/US/s2"),
-    entry("v8/US/s2").replace(`"engine"`, `"engine":"ev","engine"`),
-    entry("v8/US/s2").replace(`"car"`, `"vehicle":null,"car"`),
-    entry("v8/US/s2").replace(`"car"`, `"type":"test","car"`),
+    entry(named("ev/EU")),
+    entry(named("v6/US/s2")),
+    entry(named("v8/US/s2/red")),
+    entry(named("v8/EU/s2")),
+    entry(named("v8/US/s2"), "A"),
+    entry(named("ev/EU/s1"), "A"),  // This one would also cover nothing new.
+    entry(named("/US/s2")),
+    entry(named("{"v".repeat(101)}/US/s2")),
+    entry(named("v8/US/s2")).replace(`"engine"`, `"engine":"ev","engine"`),
+    entry(named("v8/US/s2")).replace(`"car"`, `"vehicle":null,"car"`),
+    entry(named("v8/US/s2")).replace(`"car"`, `"type":"test","car"`),
     "\{}",
     "null",
   )
-  rest: List<Text> = each([], [entry("v8/EU/s1")], ["7"])
+  rest: List<Text> = each([], [entry(named("v8/EU/s1"))], ["7"])
   with_server(() => {
-    start = bringing(plain_start(), [entry("ev/EU/s1"), bad] + rest)
+    start = software_start().bringing([entry(named("ev/EU/s1")), bad] + rest).line()
     expect place_of_fault(start) == "tested entry 2"
   })
 }
 
 test "with a garage, an entry needs a listed vehicle that can be its car" with scenarios {
-  vehicle: Str? = each(none, "Z", "A", "")
+  vehicle: Text? = each(none, "Z", "A", "")
   with_server(() => {
-    start = bringing(two_vehicle_start(), [entry("ev/EU/s1", "A"), entry("ev/EU/s2", vehicle)])
+    start = two_vehicle_start()
+      .bringing([entry(named("ev/EU/s1"), "A"), entry(named("ev/EU/s2"), vehicle)])
+      .line()
     expect place_of_fault(start) == "tested entry 2"
   })
 }
 
 test "an empty list of tested cars is the same as none" with scenarios {
-  start = each(plain_start(), two_vehicle_start())
+  start = each(software_start(), two_vehicle_start())
   with_server(() => {
-    answers = "{accept(1)}\n{refuse(2)}\n\{\"type\":\"stop\"}"
-    expect send("a", "{bringing(start, [])}\n{answers}") == send("b", "{start}\n{answers}")
+    answers = [accept(1), refuse(2), stop()].join("\n")
+    expect send("a", "{start.bringing([]).line()}\n{answers}")
+      == send("b", "{start.line()}\n{answers}")
   })
 }
 
 test "the tested cars have to be one list" with scenarios {
-  tested = each("null", "\{}", entry("ev/EU/s1"), `"ev"`, `[],"tested":[]`)
+  tested = each("null", "\{}", entry(named("ev/EU/s1")), `"ev"`, `[],"tested":[]`)
   with_server(() => {
-    expect fatal_error(send("a", with_tested(plain_start(), tested))) == "invalid"
+    expect fatal_error(send("a", software_start().line_with("tested", tested))) == "invalid"
   })
 }
 
 test "a start that brings cars is read as strictly as any other" with scenarios {
-  start = bringing(plain_start(), [entry("ev/EU/s1")])
+  start = software_start().bringing([entry(named("ev/EU/s1"))]).line()
   line =
     each(start.replace("forbidden", "forbiden"), start.replace(`"type"`, `"type":"start","type"`))
   with_server(() => { expect fatal_error(send("a", line)) == "invalid" })
 }
 
 test "a call that was stopped can be carried on from its tests" with scenarios {
-  var options = Map<Text, List<Text>>()
+  var options = Lists()
   for at, size in [5, 4, 6, 8, 3, 3, 2, 3] { options["c{at}"] = List.filled_by(size, i => "o{i}") }
-  start = "\{\"type\":\"start\",\"update\":\"ota-1\",\"options\":{json.encode(options)}}"
+  start = Start { options }
   with_server(() => {
-    first = send_all([start] + List.filled_by(20, i => accept(i + 1)) + [`{"type":"stop"}`])
+    first = send_all([start.line()] + List.filled_by(20, i => accept(i + 1)) + [stop()])
     tests = of_type(first, "test")
     entries = tests.map(line => line.replace(`"type":"test",`, ""))
-    var lines = copy send("b", bringing(start, entries))[1..]
+    var lines = copy send("b", start.bringing(entries).line())[1..]
     expect tests.size == 20 and field(lines, "id") == "1"
     expect field(lines, "covered") == field(of_type(first, "done"), "covered")
 
@@ -999,13 +947,6 @@ test "a call that was stopped can be carried on from its tests" with scenarios {
   })
 }
 
-// A plan with four pairs, and any further members.
-fn free_start(members: Str = "") -> Text {
-  `{"type":"start","update":"ota-1","options":{"engine":["ev","v8"],"region":["EU","US"]}`
-    + members
-    + "}"
-}
-
 fn invalid_message(lines: [Text]) -> Text {
   error = json.parse(lines[0])
   expect error.at("code").text() == "invalid"
@@ -1013,7 +954,7 @@ fn invalid_message(lines: [Text]) -> Text {
 }
 
 test "lines may come all at once, and end in a carriage return and a newline" with scenarios {
-  lines: List<Text> = [small_start(), accept(1), refuse(2), accept(3)]
+  lines: List<Text> = [small_start().line(), accept(1), refuse(2), accept(3)]
   with_server(() => {
     replies = exchange("b", lines.join("\r\n") + "\r\n")
     expect replies.size == 9 and replies == send_all(lines)
@@ -1022,15 +963,15 @@ test "lines may come all at once, and end in a carriage return and a newline" wi
 
 test "a line may have 1 MiB, and no more" with scenarios {
   with_server(() => {
-    expect field(send("a", free_start().pad_end(1 << 20))[..1], "total") == "4"
-    expect fatal_error(send("b", free_start().pad_end((1 << 20) + 1))) == "too_long"
+    expect field(send("a", free_start().line().pad_end(1 << 20))[..1], "total") == "4"
+    expect fatal_error(send("b", free_start().line().pad_end((1 << 20) + 1))) == "too_long"
   })
 }
 
 test "the first message has to be a start" with scenarios {
   with_server(() => {
     expect invalid_message(send("a", accept(1))) == "the first message must be a start"
-    expect invalid_message(send("b", `{"type":"stop"}`)) == "the first message must be a start"
+    expect invalid_message(send("b", stop())) == "the first message must be a start"
     expect invalid_message(send("c", withdraw(1)))
       == `"type": must be start, accept, refuse or stop`
   })
@@ -1038,12 +979,12 @@ test "the first message has to be a start" with scenarios {
 
 test "a call with a garage lists `withdraw` among the messages, and stops at once" with scenarios {
   with_server(() => {
-    _ = send("a", free_start(`,"garage":{"A":{"engine":["ev"]}}`))
+    _ = send("a", free_start().with_garage(["A=ev"]).line())
     expect invalid_message(send("a", `{"type":"hello"}`))
       == `"type": must be start, accept, refuse, withdraw or stop`
     expect field(send("a", `{"type":"stop","id":1}`), "code") == `"invalid"`
 
-    lines = send("a", `{"type":"stop"}`)
+    lines = send("a", stop())
     expect gaps_for(lines, "untried") == ["ev+EU", "ev+US", "v8+EU", "v8+US"]
     expect lines[4..] == [
       `{"type":"done","ending":"stopped","tests":0,"vehicles":0,"refused":0,"covered":0,"gaps":4,"total":4}`,
@@ -1053,23 +994,20 @@ test "a call with a garage lists `withdraw` among the messages, and stops at onc
 }
 
 test "a start's plan is checked first, then its garage, and then its tested cars" with scenarios {
-  tested = `,"tested":[{"car":{"engine":"ev"}}]`
-  garage = `,"garage":{"A":{"region":["JP"]}}`
-  forbidden = `,"forbidden":[{"engine":"v6","region":"EU"}]`
+  bad_entry = free_start().bringing([entry(named("ev"))])
+  bad_garage_too = bad_entry.with_garage(["A=any/JP"])
+  bad_plan_too = bad_garage_too.forbidding(["v6/EU"])
   with_server(() => {
-    expect invalid_message(send("a", free_start(tested + garage + forbidden)))
-      == "engine has no option v6"
-    expect invalid_message(send("b", free_start(tested + garage)))
-      == "vehicle A: region has no option JP"
-    expect invalid_message(send("c", free_start(tested))) == "tested entry 1: the car has no region"
+    expect invalid_message(send("a", bad_plan_too.line())) == "engine has no option v6"
+    expect invalid_message(send("b", bad_garage_too.line())) == "vehicle A: region has no option JP"
+    expect invalid_message(send("c", bad_entry.line())) == "tested entry 1: the car has no region"
   })
 }
 
 test "a start for a busy update is read, but its plan isn't checked" with scenarios {
   with_server(() => {
-    _ = send("a", free_start())
-    expect fatal_error(send("b", free_start(`,"forbidden":[{"engine":"v6","region":"EU"}]`)))
-      == "busy"
-    expect fatal_error(send("c", free_start(`,"forbiden":[]`))) == "invalid"
+    _ = send("a", free_start().line())
+    expect fatal_error(send("b", free_start().forbidding(["v6/EU"]).line())) == "busy"
+    expect fatal_error(send("c", free_start().line_with("forbiden", "[]"))) == "invalid"
   })
 }
