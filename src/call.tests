@@ -1,8 +1,8 @@
 import random
 import ./budget { DeadEnds }
 import ./helpers { garage_of, pigeonhole_plan, pigeonholes, plan_of }
-import ./model { Model }
-import ./worlds { has_both, random_trap, random_vehicles, random_world }
+import ./model { Habits, Model, Question, Report }
+import ./worlds { World, has_both, random_trap, random_world }
 
 // Runs the call until it has a proposal, or returns none if it finishes first.
 fn Call.next_car(edit self) -> Car? {
@@ -35,106 +35,85 @@ fn Call.with_dead_ends(
   Call { ..call, picker }
 }
 
-test "a call keeps every rule, whatever is refused" (seed: u64) {
-  check_random_call(seed, DeadEnds {}, may_be_undecided: false)
+// It may refuse anything from none of the cars to all of them.
+fn caller_for(take world: World, take rng: random.Rng) -> Model {
+  refusing = rng.float()
+  attempts = rng.between(1, 20)
+  Model(world, Habits { attempts, withdrawing: refusing / 3.0, refusing, explaining: 0.2 }, rng)
 }
 
-// A world that's small enough for the model only runs out of a budget that's as small.
+fn random_caller(seed: u64) -> Model {
+  var rng = random.new(seed)
+  world = random_world(edit rng)
+  caller_for(world, rng)
+}
+
+// A world that's small enough for the model only runs out of a budget that's as small. So no pair
+// may be undecided with the usual one.
+fn check_call(take model: Model, dead_ends: DeadEnds = DeadEnds {}) {
+  plan = model.world.plan()
+  garage = model.garage.map(vehicles => garage_of(plan, vehicles)) else Garage.unlisted()
+  tested = model.brought else []
+  var call = Call.with_dead_ends(plan, model.habits.attempts, dead_ends, garage, tested)
+  expect call.answers() == 0
+
+  while call.next_car() is some(car) {
+    question = Question {
+      id: call.answers() + 1,
+      car,
+      vehicle: call.vehicle(),
+      covered: call.ledger.covered.size,
+      total: call.ledger.total(),
+    }
+
+    match model.answer(question) {
+      :accept => call.accept()
+      :refuse(lacking) => call.refuse(lacking)
+      :withdraw => call.withdraw()
+    }
+  }
+
+  Ledger { accepted, bookings, covered, .. } = call.ledger
+  expect bookings.size == accepted.size
+  tests = List.filled_by(accepted.size, at => Test { car: accepted[at], vehicle: bookings[at] })
+  report = Report { tests, gaps: call.gaps(), covered: covered.size, total: call.ledger.total() }
+  model.check_report(report, may_be_undecided: dead_ends != DeadEnds {})
+}
+
+test "a call keeps every rule, whatever is refused" (seed: u64) { check_call(random_caller(seed)) }
+
 test "a call keeps every rule when its searches run out of budget" (seed: u64) {
-  check_random_call(seed, DeadEnds { per_search: 0, reserve: each(0, 3) }, may_be_undecided: true)
+  check_call(random_caller(seed), DeadEnds { per_search: 0, reserve: each(0, 3) })
 }
 
 test "a call with a garage keeps every rule, whatever is refused or withdrawn" (seed: u64) {
-  check_random_call(seed, DeadEnds {}, may_be_undecided: false, has_garage: true)
+  check_call(random_caller(seed).with_garage())
 }
 
 test "a call with a garage keeps every rule when its searches run out of budget" (seed: u64) {
   dead_ends = DeadEnds { per_search: each(0, 1), reserve: each(0, 3) }
-  check_random_call(seed, dead_ends, may_be_undecided: true, has_garage: true)
+  check_call(random_caller(seed).with_garage(), dead_ends)
 }
 
 test "a call that carries on keeps every rule, whatever is brought" (seed: u64) {
-  check_random_call(
-    seed,
-    DeadEnds {},
-    may_be_undecided: false,
-    has_garage: each(false, true),
-    brings_cars: true,
-  )
+  caller = each(random_caller(seed), random_caller(seed).with_garage())
+  check_call(caller.bringing_cars())
 }
 
 test "a call that carries on keeps every rule when its searches run out of budget" (seed: u64) {
-  dead_ends = DeadEnds { per_search: 0, reserve: 0 }
-  check_random_call(
-    seed,
-    dead_ends,
-    may_be_undecided: true,
-    has_garage: each(false, true),
-    brings_cars: true,
-  )
+  caller = each(random_caller(seed), random_caller(seed).with_garage())
+  check_call(caller.bringing_cars(), DeadEnds { per_search: 0, reserve: 0 })
 }
 
 // The other small worlds are seldom hard enough to get a second round.
 test "a call keeps every rule when a useless option misleads its searches" (seed: u64) {
-  dead_ends = DeadEnds { per_search: 0, reserve: each(0, 3) }
-  check_random_call(
-    seed,
-    dead_ends,
-    may_be_undecided: true,
-    has_garage: each(false, true),
-    has_trap: true,
-  )
-}
-
-fn check_random_call(
-  seed: u64,
-  dead_ends: DeadEnds,
-  may_be_undecided: Bool,
-  has_garage: Bool = false,
-  brings_cars: Bool = false,
-  has_trap: Bool = false,
-) {
   var rng = random.new(seed)
-  var model = Model {
-    world: if has_trap { random_trap(4, 2, edit rng).0 } else { random_world(edit rng) },
-    attempts: rng.between(1, 20),
-    may_be_undecided,
-  }
-
-  plan = model.world.plan()
-  if has_garage { model.garage = random_vehicles(model.world, edit rng) }
-  garage = model.garage.map(vehicles => garage_of(plan, vehicles)) else Garage.unlisted()
-  brought = if brings_cars { model.bring_random_cars(edit rng) } else { [] }
-  tested = brought.map(((car, vehicle)) => Test { car, vehicle })
-  var call = Call.with_dead_ends(plan, model.attempts, dead_ends, garage, tested)
-  expect call.answers() == 0
-  model.check_counts(call.ledger.total(), call.ledger.covered.size)
-  refusal_rate = rng.float()
-
-  while call.next_car() is some(car) {
-    model.check_proposal(car)
-    vehicle = call.vehicle()
-    model.check_vehicle(car, vehicle)
-    if has_garage and rng.chance(refusal_rate / 3.0) {
-      call.withdraw()
-      model.withdrawn.push(vehicle)
-    } else if rng.chance(refusal_rate) {
-      lacking = if rng.chance(0.2) { rng.sample(car, rng.between(1, 2)) } else { [] }
-      call.refuse(lacking)
-      model.refused.push(car)
-      if not lacking.is_empty() { model.lacking.push(lacking) }
-    } else {
-      call.accept()
-      model.accepted.push(car)
-      model.bookings.push(vehicle)
-    }
-
-    model.check_counts(call.ledger.total(), call.ledger.covered.size)
-  }
-
-  expect call.ledger.accepted == model.accepted
-  expect call.ledger.bookings.map(vehicle => Int(vehicle)) == model.bookings
-  model.check_gaps(call.gaps().map(gap => (gap.pair, gap.reason)))
+  (world, _) = random_trap(4, 2, edit rng)
+  caller = caller_for(world, rng)
+  check_call(each(copy caller, caller.with_garage()), DeadEnds {
+    per_search: 0,
+    reserve: each(0, 3),
+  })
 }
 
 test "a plan in which everything is forbidden has nothing to cover" {

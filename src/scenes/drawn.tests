@@ -3,10 +3,12 @@ import json
 import random
 import tasks
 import server/scenarios
-import ../model { Model }
+import ../call { Gap }
+import ../model { Habits, Model, Question, Report }
 import ../plan { Option, Pair }
 import ../reasons { Reason }
-import ../worlds { World, random_vehicles, random_world }
+import ../tested { Test }
+import ../worlds { World, random_world }
 import ./client { send, with_server }
 import ./messages { Lists, Named, Start, accept, entry, refuse, withdraw }
 
@@ -29,7 +31,7 @@ fn vehicle_name(at: Int) -> Text {
 }
 
 // Returns the number of the vehicle that a line names. A call without a garage has vehicle 0.
-fn read_vehicle(line: Str, model: Model) -> Int {
+fn read_vehicle(line: Str, model: Model) -> Size {
   name = json.parse(line).at("vehicle").opt_text()
   expect (name is none) == (model.garage is none)
   garage = model.garage else return 0
@@ -72,119 +74,111 @@ fn Names.garage(self, vehicles: [List<Option>]) -> Map<Text, Lists> {
   garage
 }
 
-// Each car gives its categories in a random order.
-fn Names.random_entries(self, edit model: Model, edit rng: random.Rng) -> List<Text> {
-  model.bring_random_cars(edit rng).map(((car, vehicle)) => {
-    entry(@name(rng.sample(car, car.size)), model.garage.map(_ => vehicle_name(vehicle)))
-  })
-}
-
+// Each pairing and each brought car gives its categories in a random order.
 fn Names.start(self, update: Str, model: Model, edit rng: random.Rng) -> Start {
-  Start {
+  start = Start {
     update,
     options: by_category(@options),
-    attempts: model.attempts,
+    attempts: model.habits.attempts,
     garage: model.garage.map(vehicles => @garage(vehicles)),
     forbidden: model.world.forbidden.map(pair => @name(rng.sample([pair.low, pair.high], 2))),
   }
+
+  brought = model.brought else return start
+  start.bringing(brought.map(test => {
+    entry(
+      @name(rng.sample(test.car, test.car.size)),
+      model.garage.map(_ => vehicle_name(test.vehicle)),
+    )
+  }))
 }
 
-// Runs a call with random answers, and checks every line against the model.
-fn check_random_call(update: Str, seed: u64, has_garage: Bool = false, brings_cars: Bool = false) {
+fn Names.read_gap(self, line: Str) -> Gap {
+  [low, high] = @read(line, "pair") else panic("a gap should name two options")
+  reason = Reason.from_name(json.parse(line).at("reason").text()) else panic("no such reason")
+  Gap { pair: Pair { low, high }, reason }
+}
+
+// It allows few attempts, so that some pairs are given up.
+fn impatient_caller(seed: u64) -> Model {
   var rng = random.new(seed)
-  var model = Model {
-    world: random_world(edit rng),
-    attempts: rng.between(1, 4),
-    may_be_undecided: false,
-  }
+  world = random_world(edit rng)
+  attempts = rng.between(1, 4)
+  Model(world, Habits { attempts, withdrawing: 0.2, refusing: 0.4, explaining: 0.3 }, rng)
+}
 
-  if has_garage { model.garage = random_vehicles(model.world, edit rng) }
+// Carries messages between the model and the server. The seed chooses the names.
+fn relay_call(update: Str, take model: Model, seed: u64) {
+  var rng = random.new(~seed)  // The model has used the seed itself.
   names = Names(model.world, edit rng)
-  var start = names.start(update, model, edit rng)
-  if brings_cars {
-    start = start.bringing(names.random_entries(edit model, edit rng))
-  }
-
-  brought = model.accepted.size
-  opening = send(update, start.line())
+  opening = send(update, names.start(update, model, edit rng).line())
   total = json.parse(opening[0]).at("total").int()
 
   var lines = copy opening[1..]
-  while lines is [question] {
-    car = names.read(question, "car")
-    id = json.parse(question).at("id").int()
-    model.check_proposal(car)
-    model.check_counts(total, json.parse(question).at("covered").int())
-    vehicle = read_vehicle(question, model)
-    model.check_vehicle(car, vehicle)
-    expect id == model.accepted.size - brought + model.refused.size + model.withdrawn.size + 1
-    if has_garage and rng.chance(0.2) {
-      model.withdrawn.push(vehicle)
-      lines = send(update, withdraw(id))
-    } else if rng.chance(0.6) {
-      model.accepted.push(car)
-      model.bookings.push(vehicle)
-      lines = send(update, accept(id))
-    } else {
-      lacking = rng.sample(car, if rng.chance(0.3) { rng.between(1, 2) } else { 0 })
-      model.refused.push(car)
-      if not lacking.is_empty() { model.lacking.push(lacking) }
-      lines = send(update, refuse(id, names.name(lacking)))
+  while lines is [line] {
+    id = json.parse(line).at("id").int()
+    question = Question {
+      id,
+      car: names.read(line, "car"),
+      vehicle: read_vehicle(line, model),
+      covered: json.parse(line).at("covered").int(),
+      total,
     }
+
+    lines = send(update, match model.answer(question) {
+      :accept => accept(id)
+      :refuse(lacking) => refuse(id, names.name(lacking))
+      :withdraw => withdraw(id)
+    })
   }
 
-  check_report(lines, model, names)
+  check_report(lines, total, model, names)
 }
 
-fn check_report(lines: [Text], model: Model, names: Names) {
-  tests = model.accepted.size
-  gaps = model.missing().size
-  total = model.world.pairs().size
-  expect lines[..tests].map(line => names.read(line, "car")) == model.accepted
-  expect lines[..tests].map(line => read_vehicle(line, model)) == model.bookings
-  model.check_gaps(lines[tests..tests + gaps].map(line => {
-    [low, high] = names.read(line, "pair") else panic("a gap should name two options")
-    (
-      Pair { low, high },
-      Reason.from_name(json.parse(line).at("reason").text()) else panic("no such reason"),
-    )
-  }))
+fn check_report(lines: [Text], total: Int, model: Model, names: Names) {
+  tests = lines[..model.tests.size].map(line => {
+    Test { car: names.read(line, "car"), vehicle: read_vehicle(line, model) }
+  })
 
-  vehicles = if model.garage is none { "" } else { "\"vehicles\":{Set.of(model.bookings).size}," }
-  expect lines[tests + gaps..] == [
-    "\{\"type\":\"done\",\"ending\":\"finished\",\"tests\":{tests},{vehicles}"
+  gaps = lines[tests.size..lines.size - 2].map(line => names.read_gap(line))
+  covered = total - gaps.size
+  model.check_report(Report { tests, gaps, covered, total })
+
+  booked = Set.of(tests.map(test => test.vehicle))
+  vehicles = if model.garage is none { "" } else { "\"vehicles\":{booked.size}," }
+  expect lines.last_items(2) == [
+    "\{\"type\":\"done\",\"ending\":\"finished\",\"tests\":{tests.size},{vehicles}"
       + "\"refused\":{model.refused.size},"
-      + "\"covered\":{total - gaps},\"gaps\":{gaps},\"total\":{total}}",
+      + "\"covered\":{covered},\"gaps\":{gaps.size},\"total\":{total}}",
     "(closed)",
   ]
+}
+
+fn relay_side_by_side(models: [Model], seeds: [u64]) {
+  with_server(() => {
+    _ = tasks.map_index(models.size, i => relay_call("ota-{i}", models[i], seeds[i]))
+  })
 }
 
 test "calls with awkward names, side by side, each agree with the model" (seeds: [u64; 3])
     with scenarios {
   set_time_limit(120s)
 
-  with_server(() => {
-    _ = tasks.map_index(3, i => check_random_call("ota-{i}", seeds[i]))
-  })
+  relay_side_by_side(seeds.map(seed => impatient_caller(seed)), seeds)
 }
 
 test "calls with garages, side by side, each agree with the model" (seeds: [u64; 3])
     with scenarios {
   set_time_limit(120s)
 
-  with_server(() => {
-    _ = tasks.map_index(3, i => check_random_call("ota-{i}", seeds[i], has_garage: true))
-  })
+  relay_side_by_side(seeds.map(seed => impatient_caller(seed).with_garage()), seeds)
 }
 
 test "calls that carry on, side by side, each agree with the model" (seeds: [u64; 2])
     with scenarios {
   set_time_limit(120s)
 
-  with_server(() => {
-    _ = tasks.map_index(
-      2,
-      i => check_random_call("ota-{i}", seeds[i], has_garage: i == 1, brings_cars: true),
-    )
-  })
+  plain = impatient_caller(seeds[0]).bringing_cars()
+  with_garage = impatient_caller(seeds[1]).with_garage().bringing_cars()
+  relay_side_by_side([plain, with_garage], seeds)
 }
