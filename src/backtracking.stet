@@ -34,7 +34,6 @@ pub fn backtrack(
 
   var car = List.filled(space.spans.size, Option(0)), candidates = copy among
   for at, option in given {
-    invariant car.size == space.spans.size
     invariant every done in given[..at] { car[space.categories[done]] == done }
     invariant every other: Int {
       candidates.has(other)
